@@ -1,0 +1,73 @@
+// The instruction set, as plain data that a compiler can build.
+
+// These limits come from the format. Each lets a set of its things fit in one mask.
+pub const slot_count = 64
+pub const register_count = 32
+pub const order_count = 32
+
+// An instruction's position in its block.
+pub type Slot = Int where 0 <= it < slot_count
+pub type Register = Int where 0 <= it < register_count
+
+// The number of a load or a store, which says where it comes among those of its block.
+pub type Order = Int where 0 <= it < order_count
+
+// Opcodes of one kind take the same operands and fields.
+pub type Kind = constant | read | move | merge | arithmetic | load | store | jump | halt
+
+// An opcode's position here is its number in the binary format, so add new ones at the end.
+pub table Opcode | kind: Kind  | bytes: u8 {
+  constant       | :constant   | 0
+  read           | :read       | 0
+  move           | :move       | 0
+  merge          | :merge      | 0
+  add            | :arithmetic | 0
+  sub            | :arithmetic | 0
+  mul            | :arithmetic | 0
+  div            | :arithmetic | 0
+  rem            | :arithmetic | 0
+  bit_and        | :arithmetic | 0
+  bit_or         | :arithmetic | 0
+  bit_xor        | :arithmetic | 0
+  shl            | :arithmetic | 0
+  shr            | :arithmetic | 0
+  sar            | :arithmetic | 0
+  eq             | :arithmetic | 0
+  ne             | :arithmetic | 0
+  lt             | :arithmetic | 0
+  le             | :arithmetic | 0
+  gt             | :arithmetic | 0
+  ge             | :arithmetic | 0
+  ltu            | :arithmetic | 0
+  load8          | :load       | 1
+  load16         | :load       | 2
+  load32         | :load       | 4
+  load64         | :load       | 8
+  store8         | :store      | 1
+  store16        | :store      | 2
+  store32        | :store      | 4
+  store64        | :store      | 8
+  jump           | :jump       | 0
+  halt           | :halt       | 0
+}
+
+// An instruction with a condition waits for a predicate, in which any value but 0 means true.
+pub type Condition = always | if_true | if_false
+
+// Where an instruction sends its token: to a register output, or to another instruction's input.
+pub type Target = nowhere | register(Register) | predicate(Slot) | left(Slot) | right(Slot)
+
+pub data Instruction {
+  opcode: Opcode,
+  condition: Condition = :always,
+  // A constant's value, a read's register, or the offset of a load or a store. In arithmetic it
+  // stands for the right operand, and in a jump for the left.
+  immediate: i32? = none,
+  order: Order = 0,
+  targets: [Target; 2] = [:nowhere, :nowhere],
+}
+
+pub type Instructions = List<Instruction> where it.size <= slot_count
+
+// Bit n of `writes` declares register n as an output, and bit n of `stores` declares store n.
+pub data Block { writes: u32 = 0, stores: u32 = 0, instructions: Instructions }
