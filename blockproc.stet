@@ -2,6 +2,7 @@
 
 pub module
 
+import ./src/assembler
 import ./src/binary
 import ./src/isa
 
@@ -16,6 +17,11 @@ pub type Slot = isa.Slot
 pub type Register = isa.Register
 pub type Order = isa.Order
 pub type Damaged = binary.Damaged
+pub type SyntaxError = assembler.SyntaxError
+pub type Mistake = assembler.Mistake
+
+// Reads blocks from their text form, without checking how their instructions are connected.
+pub fn assemble(source: Str) -> List<Block> fails SyntaxError { assembler.assemble(source) }
 
 // Writes blocks in the binary format, without checking them.
 pub fn encode(blocks: [Block]) -> List<u8> { binary.encode(blocks) }

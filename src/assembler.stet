@@ -1,0 +1,177 @@
+// Reads blocks from the text form that ISA.md describes.
+
+import ./isa { Block, Instruction, Opcode, Order, Register, Slot, Target, slot_count }
+
+pub table Mistake | complaint: Str {
+  outside_block   | "comes before any block"
+  missing_name    | "needs a name"
+  missing_opcode  | "needs an instruction after it"
+  unknown_opcode  | "isn't an opcode"
+  unknown_name    | "isn't defined"
+  repeated        | "is given twice"
+  unexpected      | "doesn't belong here"
+  bad_number      | "isn't a number that fits here"
+  bad_register    | "isn't a register from r0 to r31"
+  bad_target      | "doesn't end in .left, .right or .predicate"
+  target_count    | "needs one or two targets after it"
+  block_too_long  | "doesn't fit, as a block holds 64 instructions"
+}
+
+pub data SyntaxError { line: Int, word: Text, mistake: Mistake }
+
+pub SyntaxError is Shown {
+  fn text(self) -> Text { "line {@line}: `{@word}` {@mistake.complaint}" }
+}
+
+// A line that isn't blank, without its comment.
+type Line { number: Int, words: List<Text> } where words.size > 0
+
+// The lines of one block.
+type Section { header: Line, body: List<Line> }
+
+pub fn assemble(source: Str) -> List<Block> fails SyntaxError {
+  sections = split_sections(source)
+  var block_numbers = Map<Text, Int>()
+  for number, section in sections {
+    name = section.header.words.get(1) else fail section.header.error("block", :missing_name)
+    if block_numbers.has(name) { fail section.header.error(name, :repeated) }
+    block_numbers[name] = number
+  }
+
+  sections.map(section => parse_block(section, block_numbers))
+}
+
+fn split_sections(source: Str) -> List<Section> {
+  var sections = List<Section>()
+  for index, text in source.lines() {
+    words: List<Text> = text.cut(';').0.words().map(word => copy word)
+    if words.is_empty() { continue }
+    line = Line { number: index + 1, words }
+    if line.words[0] == "block" {
+      sections.push(Section { header: line, body: [] })
+    } else {
+      edit section = sections.last() else fail line.error(line.words[0], :outside_block)
+      section.body.push(line)
+    }
+  }
+
+  sections
+}
+
+fn parse_block(section: Section, block_numbers: Map<Text, Int>) -> Block {
+  (writes, stores) = section.header.declarations()
+  if section.body.get(slot_count) is some(line) { fail line.error(line.words[0], :block_too_long) }
+
+  var labels = Map<Text, Slot>()
+  for slot, line in section.body {
+    label = line.label() else continue
+    if labels.has(label) { fail line.error(label, :repeated) }
+    labels[label] = slot
+  }
+
+  instructions = section.body.map(line => line.instruction(labels, block_numbers))
+  Block { writes, stores, instructions }
+}
+
+// Returns the masks of the registers and the stores in a line such as "block b writes r1 stores 0".
+fn Line.declarations(self) -> (u32, u32) {
+  var writes = u32(0), stores = u32(0)
+  var heading: Str = ""
+  for at in 2..@words.size {
+    word = @words[at][..]
+    if word is "writes" | "stores" {
+      heading = word
+      continue
+    }
+
+    match heading {
+      "writes" => writes |= u32(1) << @register(word)
+      "stores" => stores |= u32(1) << @order(word)
+      else => fail @error(word, :unexpected)
+    }
+  }
+
+  (writes, stores)
+}
+
+fn Line.label(self) -> Str? { @words[0].strip_suffix(":") }
+
+fn Line.instruction(self, labels: Map<Text, Slot>, block_numbers: Map<Text, Int>) -> Instruction {
+  words = @words[Int(@label() is not none)..]
+  name = words.first() else fail @error(@words[0], :missing_opcode)
+  opcode = Opcode.from_name(name) else fail @error(name, :unknown_opcode)
+  rest = words[1..]
+  arrow = rest.find_where(word => word == "->") else return @fields(opcode, rest, block_numbers)
+  instruction = @fields(opcode, rest[..arrow], block_numbers)
+  targets: [Target; 2] = match rest[arrow + 1..] {
+    [only] => [@target(only, labels), :nowhere]
+    [first, second] => [@target(first, labels), @target(second, labels)]
+    else => fail @error("->", :target_count)
+  }
+
+  Instruction { ..instruction, targets }
+}
+
+// Reads the words between an opcode and its arrow, which may come in any order.
+fn Line.fields(self, opcode: Opcode, words: [Text], block_numbers: Map<Text, Int>) -> Instruction {
+  var instruction = Instruction { opcode }, has_order = false
+  for word in words {
+    if word is "if_true" | "if_false" {
+      if instruction.condition != :always { fail @error(word, :unexpected) }
+      instruction.condition = if word == "if_true" { :if_true } else { :if_false }
+    } else if word.strip_prefix("@") is some(digits) {
+      if has_order { fail @error(word, :unexpected) }
+      instruction.order = @order(digits)
+      has_order = true
+    } else {
+      if instruction.immediate is not none { fail @error(word, :unexpected) }
+      instruction.immediate = @immediate(opcode, word, block_numbers)
+    }
+  }
+
+  instruction
+}
+
+fn Line.immediate(self, opcode: Opcode, word: Str, block_numbers: Map<Text, Int>) -> i32 {
+  number: Int = if word.strip_prefix("#") is some(digits) {
+    digits.to_int() else fail @error(word, :bad_number)
+  } else {
+    match opcode {
+      :read => @register(word)
+      :jump => block_numbers.get(word) else fail @error(word, :unknown_name)
+      else => fail @error(word, :unexpected)
+    }
+  }
+
+  i32.of(number) else fail @error(word, :bad_number)
+}
+
+fn Line.target(self, word: Str, labels: Map<Text, Slot>) -> Target {
+  (label, suffix) = word.cut_last('.')
+  input = suffix else return :register(@register(word))
+  slot = labels.get(label) else fail @error(label, :unknown_name)
+  match input {
+    "left" => :left(slot)
+    "right" => :right(slot)
+    "predicate" => :predicate(slot)
+    else => fail @error(word, :bad_target)
+  }
+}
+
+fn Line.register(self, word: Str) -> Register {
+  parse_register(word) else fail @error(word, :bad_register)
+}
+
+fn parse_register(word: Str) -> Register? {
+  digits = try word.strip_prefix("r")
+  Register.of(try digits.parse_digits(10))
+}
+
+fn Line.order(self, digits: Str) -> Order {
+  number = digits.parse_digits(10) else fail @error(digits, :bad_number)
+  Order.of(number) else fail @error(digits, :bad_number)
+}
+
+fn Line.error(self, word: Str, mistake: Mistake) -> SyntaxError {
+  SyntaxError { line: @number, word, mistake }
+}
