@@ -67,6 +67,26 @@ pub data Instruction {
   targets: [Target; 2] = [:nowhere, :nowhere],
 }
 
+internal fn Instruction.takes_left(self) -> Bool {
+  match @opcode.kind {
+    :constant | :read | :halt => false
+    :move | :merge | :arithmetic | :load | :store => true
+    :jump => @immediate is none
+  }
+}
+
+internal fn Instruction.takes_right(self) -> Bool {
+  match @opcode.kind {
+    :constant | :read | :move | :load | :jump | :halt => false
+    :merge | :store => true
+    :arithmetic => @immediate is none
+  }
+}
+
+internal fn Instruction.takes_predicate(self) -> Bool { @condition != :always }
+
+internal fn Instruction.is_exit(self) -> Bool { @opcode.kind is :jump | :halt }
+
 pub type Instructions = List<Instruction> where it.size <= slot_count
 
 // Bit n of `writes` declares register n as an output, and bit n of `stores` declares store n.

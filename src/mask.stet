@@ -1,0 +1,25 @@
+// Sets of a block's instructions, each in one word.
+
+import ./isa { Instruction, Instructions, Slot }
+
+// Bit n stands for the instruction in slot n.
+pub type Mask = u64
+
+pub inline fn bit(slot: Slot) -> Mask { u64(1) << slot }
+
+pub inline fn has(mask: Mask, slot: Slot) -> Bool { mask & bit(slot) != 0 }
+
+// Returns the lowest slot in a mask.
+pub inline fn first(mask: Mask) -> Slot? {
+  if mask == 0 { none } else { mask.trailing_zeros() }
+}
+
+// Returns the instructions that pass a test.
+pub fn slots_where(instructions: Instructions, passes: fn(Instruction) -> Bool) -> Mask {
+  var mask: Mask = 0
+  for slot, instruction in instructions {
+    if passes(instruction) { mask |= bit(slot) }
+  }
+
+  mask
+}
