@@ -87,6 +87,11 @@ internal fn Instruction.takes_predicate(self) -> Bool { @condition != :always }
 
 internal fn Instruction.is_exit(self) -> Bool { @opcode.kind is :jump | :halt }
 
+// Whether a block has to wait for this instruction's token before it commits.
+internal fn Instruction.is_output(self) -> Bool {
+  @is_exit() or @opcode.kind == :store or @targets.any(target => target is :register(_))
+}
+
 pub type Instructions = List<Instruction> where it.size <= slot_count
 
 // Bit n of `writes` declares register n as an output, and bit n of `stores` declares store n.

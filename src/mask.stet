@@ -14,6 +14,15 @@ pub inline fn first(mask: Mask) -> Slot? {
   if mask == 0 { none } else { mask.trailing_zeros() }
 }
 
+// Removes the lowest slot from a mask, and returns it.
+pub inline fn pop_first(edit mask: Mask) -> Slot {
+  require mask != 0
+
+  slot = mask.trailing_zeros()
+  mask &= mask - 1
+  slot
+}
+
 // Returns the instructions that pass a test.
 pub fn slots_where(instructions: Instructions, passes: fn(Instruction) -> Bool) -> Mask {
   var mask: Mask = 0
