@@ -1,0 +1,20 @@
+// How long things take. None of this changes what a program computes.
+
+import ./isa { slot_count }
+
+// A number of instructions in each cycle. A block has no more than this limit.
+pub type PerCycle = Int where 1 <= it <= slot_count
+
+// The cycles from when an instruction issues until its consumers can.
+pub type Latency = u16 where it >= 1
+
+// Every instruction that isn't named here has a latency of 1.
+pub data Timing {
+  fetch_width: PerCycle = 16,
+  issue_width: PerCycle = 4,
+  multiply: Latency = 3,
+  // This is for `rem` too.
+  divide: Latency = 12,
+  load: Latency = 2,
+  commit: u16 = 1,
+}

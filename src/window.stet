@@ -1,0 +1,267 @@
+// Runs one block, a cycle at a time, until its outputs are accounted for or nothing can move.
+// It only reads the registers and the memory. Changing them is left to the commit.
+
+import hint
+import ./alu
+import ./isa { Opcode, Slot, register_count, slot_count }
+import ./mask { Mask, bit, has, pop_first }
+import ./store_queue { Span, StoreQueue }
+import ./timing { Latency, Timing }
+import ./wiring { Node, WiredBlock }
+
+// What an instruction has sent. Its consumers read it from here, so it's never copied.
+pub data Token {
+  // For a jump this is the next block, and for an access that faulted, its address.
+  value: Int = 0,
+  // The executed instructions that decided this token. If one faulted, so has the token.
+  causes: Mask = 0,
+  // The consumers that won't execute because of it.
+  cancels: Mask = 0,
+  // While it's in flight, the cycle in which it arrives.
+  due: Int = 0,
+}
+
+// How far each of a block's instructions has got.
+pub data Scoreboard {
+  // It has neither issued nor been canceled.
+  waiting: Mask,
+  lacks_left: Mask,
+  lacks_right: Mask,
+  lacks_predicate: Mask,
+  // It has been sent a token that cancels it.
+  doomed: Mask = 0,
+  // Its token is on the way, or has reached its targets.
+  in_flight: Mask = 0,
+  arrived: Mask = 0,
+  // Its token is an empty one.
+  empty: Mask = 0,
+  // It divided by zero, or was given a bad address.
+  faulted: Mask = 0,
+  cycle: Int = 0,
+}
+
+// Room for one block's work. A token is left over from an earlier block until its slot is issued or
+// canceled. The extra one, at `no_sender`, is always 0, so a missing operand needs no branch.
+pub data Window { tokens: [Token; slot_count + 1], stores: StoreQueue }
+
+pub fn Window.new() -> Window {
+  Window { tokens: [Token {}; slot_count + 1], stores: StoreQueue.new() }
+}
+
+pub inline fn Window.execute(
+  edit self,
+  block: WiredBlock,
+  registers: [Int; register_count],
+  memory: [u8],
+  timing: Timing,
+) -> Scoreboard {
+  @stores.clear()
+  var board = Scoreboard {
+    waiting: block.all,
+    lacks_left: block.takes_left,
+    lacks_right: block.takes_right,
+    lacks_predicate: block.if_true | block.if_false,
+  }
+
+  while block.outputs & ~board.arrived != 0 {
+    // A cycle acts on how things stood when it began, though the board changes as it goes.
+    arrived = board.arrived
+    waiting = board.waiting
+    var canceled = waiting & board.doomed, ready = board.ready()
+    while canceled != 0 {
+      @cancel(edit board, block, pop_first(edit canceled), arrived)
+    }
+
+    var room: Int = timing.issue_width
+    while ready != 0 and room > 0 {
+      slot = pop_first(edit ready)
+      if block.nodes[slot].earlier_stores & ~arrived != 0 { continue }
+      @issue(edit board, block, slot, registers, memory, timing)
+      room -= 1
+    }
+
+    is_idle = board.waiting == waiting
+    if is_idle and board.in_flight == 0 { break }
+    board.cycle = if is_idle { @next_arrival(board.in_flight) } else { board.cycle + 1 }
+    @land(edit board, block)
+  }
+
+  board
+}
+
+inline fn Scoreboard.ready(self) -> Mask {
+  @waiting & ~(@lacks_left | @lacks_right | @lacks_predicate | @doomed)
+}
+
+// An instruction issues only when it has all its inputs, so nothing can doom it afterward.
+pub inline fn Scoreboard.executed(self, block: WiredBlock) -> Mask {
+  block.all & ~(@waiting | @doomed)
+}
+
+inline fn Scoreboard.deliver(edit self, slot: Slot, node: Node, cancels: Mask) {
+  @lacks_left &= ~node.to_left
+  @lacks_right &= ~node.to_right
+  @lacks_predicate &= ~node.to_predicate
+  @doomed |= cancels
+  @arrived |= bit(slot)
+}
+
+// Sends an empty token for an instruction that won't execute. This takes a cycle, but no issue
+// slot.
+inline fn Window.cancel(
+  edit self,
+  edit board: Scoreboard,
+  block: WiredBlock,
+  slot: Slot,
+  arrived: Mask,
+) {
+  var causes: Mask = 0, senders = block.nodes[slot].senders & arrived
+  while senders != 0 {
+    token = @tokens[pop_first(edit senders)]
+    if has(token.cancels, slot) { causes |= token.causes }
+  }
+
+  board.waiting &= ~bit(slot)
+  @send_empty(edit board, block, slot, causes)
+}
+
+inline fn Window.issue(
+  edit self,
+  edit board: Scoreboard,
+  block: WiredBlock,
+  slot: Slot,
+  registers: [Int; register_count],
+  memory: [u8],
+  timing: Timing,
+) {
+  board.waiting &= ~bit(slot)
+  node = block.nodes[slot]
+  if node.opcode == :merge { return @merge(edit board, block, slot) }
+
+  left = @tokens[node.left].value
+  right = @tokens[node.right].value
+  causes = bit(slot)
+    | @tokens[node.left].causes
+    | @tokens[node.right].causes
+    | @tokens[node.predicate].causes
+  if causes & board.faulted != 0 { return @send_fault(edit board, block, slot, causes) }
+
+  // Where an immediate stands for an operand, that operand reads as 0, so adding them gives it.
+  address = left +% Int(node.immediate)
+  outcome: Int? = match node.opcode.kind {
+    :constant | :move | :merge | :jump | :halt => address
+    :read => registers[node.immediate]
+    :arithmetic => alu.compute(node.opcode, left, right +% Int(node.immediate))
+    :load => @load(node, memory, address)
+    :store => @store(node, memory, address, right)
+  }
+
+  value = outcome else {
+    board.faulted |= bit(slot)
+    @tokens[slot].value = address
+    return @send_fault(edit board, block, slot, causes)
+  }
+
+  @send_value(edit board, block, slot, value, causes, latency(node.opcode, timing))
+}
+
+// Passes on the left token, or the right one if the left is empty.
+inline fn Window.merge(edit self, edit board: Scoreboard, block: WiredBlock, slot: Slot) {
+  node = block.nodes[slot]
+  chosen = if has(board.empty, node.left) { node.right } else { node.left }
+  causes =
+    bit(slot) | @tokens[node.left].causes | @tokens[chosen].causes | @tokens[node.predicate].causes
+  if causes & board.faulted != 0 {
+    @send_fault(edit board, block, slot, causes)
+  } else if has(board.empty, chosen) {
+    @send_empty(edit board, block, slot, causes)
+  } else {
+    @send_value(edit board, block, slot, @tokens[chosen].value, causes, 1)
+  }
+}
+
+inline fn Window.load(self, node: Node, memory: [u8], address: Int) -> Int? {
+  span = try Span.inside(memory, address, node.opcode.bytes)
+  Int.wrap(@stores.load(memory, node.order, span))
+}
+
+inline fn Window.store(edit self, node: Node, memory: [u8], address: Int, value: Int) -> Int? {
+  span = try Span.inside(memory, address, node.opcode.bytes)
+  @stores.hold(node.order, span, u64.wrap(value))
+  value
+}
+
+inline fn latency(opcode: Opcode, timing: Timing) -> Latency {
+  match opcode {
+    :mul => timing.multiply
+    :div | :rem => timing.divide
+    :load8 | :load16 | :load32 | :load64 => timing.load
+    else => 1
+  }
+}
+
+// A value cancels the consumers whose condition it doesn't meet.
+inline fn Window.send_value(
+  edit self,
+  edit board: Scoreboard,
+  block: WiredBlock,
+  slot: Slot,
+  value: Int,
+  causes: Mask,
+  cycles: Latency,
+) {
+  node = block.nodes[slot]
+  cancels = node.to_predicate & (if value == 0 { block.if_true } else { block.if_false })
+  @tokens[slot] = Token { ..@tokens[slot], value, causes, cancels }
+  if cycles == 1 {
+    board.deliver(slot, node, cancels)
+  } else {
+    @tokens[slot].due = board.cycle + cycles
+    board.in_flight |= bit(slot)
+  }
+}
+
+// An empty token cancels every consumer, apart from a merge that has it as an operand.
+inline fn Window.send_empty(
+  edit self,
+  edit board: Scoreboard,
+  block: WiredBlock,
+  slot: Slot,
+  causes: Mask,
+) {
+  node = block.nodes[slot]
+  cancels = node.to_predicate | ((node.to_left | node.to_right) & ~block.merges)
+  @tokens[slot] = Token { ..@tokens[slot], causes, cancels }
+  board.empty |= bit(slot)
+  board.deliver(slot, node, cancels)
+}
+
+// A fault cancels nothing, so it reaches every output that depends on it.
+inline fn Window.send_fault(
+  edit self,
+  edit board: Scoreboard,
+  block: WiredBlock,
+  slot: Slot,
+  causes: Mask,
+) {
+  hint.cold_path()
+  @tokens[slot] = Token { ..@tokens[slot], causes, cancels: 0 }
+  board.deliver(slot, block.nodes[slot], 0)
+}
+
+inline fn Window.next_arrival(self, in_flight: Mask) -> Int {
+  var earliest = Int.max_value(), rest = in_flight
+  while rest != 0 { earliest = min(earliest, @tokens[pop_first(edit rest)].due) }
+  earliest
+}
+
+// Delivers the tokens whose latency is up.
+inline fn Window.land(self, edit board: Scoreboard, block: WiredBlock) {
+  var rest = board.in_flight
+  while rest != 0 {
+    slot = pop_first(edit rest)
+    if @tokens[slot].due > board.cycle { continue }
+    board.in_flight &= ~bit(slot)
+    board.deliver(slot, block.nodes[slot], @tokens[slot].cancels)
+  }
+}
