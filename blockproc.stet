@@ -4,8 +4,13 @@ pub module
 
 import ./src/assembler
 import ./src/binary
+import ./src/checker
 import ./src/isa
+import ./src/machine
+import ./src/program
+import ./src/timing
 
+// Blocks, as a compiler builds them.
 pub type Block = isa.Block
 pub type Instructions = isa.Instructions
 pub type Instruction = isa.Instruction
@@ -16,9 +21,24 @@ pub type Target = isa.Target
 pub type Slot = isa.Slot
 pub type Register = isa.Register
 pub type Order = isa.Order
-pub type Damaged = binary.Damaged
+
+// Running them.
+pub type Program = program.Program
+pub type Report = program.Report
+pub type Stop = program.Stop
+pub type Machine = machine.Machine
+pub type Fault = machine.Fault
+pub type Stuck = machine.Stuck
+pub type Timing = timing.Timing
+pub type PerCycle = timing.PerCycle
+pub type Latency = timing.Latency
+
+// Why they may be refused.
 pub type SyntaxError = assembler.SyntaxError
 pub type Mistake = assembler.Mistake
+pub type Damaged = binary.Damaged
+pub type Invalid = program.Invalid
+pub type Flaw = checker.Flaw
 
 // Reads blocks from their text form, without checking how their instructions are connected.
 pub fn assemble(source: Str) -> List<Block> fails SyntaxError { assembler.assemble(source) }

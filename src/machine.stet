@@ -1,0 +1,140 @@
+// The state that programs see, and the one step that changes it: a whole block, or nothing.
+
+import ./isa { Register, Slot, register_count }
+import ./mask { Mask, first, has, pop_first }
+import ./timing { Timing }
+import ./window { Scoreboard, Window }
+import ./wiring { WiredBlock }
+
+pub data Machine {
+  registers: [Int; register_count] = [0; register_count],
+  memory: List<u8> = [],
+  // This is none once the program has halted.
+  next_block: Size? = 0,
+}
+
+pub type Fault =
+  | division_by_zero(Slot)
+  | bad_address(Slot, address: Int)
+  | bad_jump(Slot, block: Int)
+  | several_exits(Slot, Slot)
+
+// `unaccounted` has the first instruction whose output can never get a token.
+pub type Stuck = no_exit_fired | unaccounted(Slot)
+
+// Why a block didn't commit.
+pub type Abort = faulted(Fault) | stuck(Stuck)
+
+pub Fault is Shown {
+  fn text(self) -> Text {
+    match self {
+      :division_by_zero(slot) => "instruction {slot} divided by zero"
+      :bad_address(slot, address) => "instruction {slot} reached outside memory, at {address}"
+      :bad_jump(slot, block) => "instruction {slot} jumped to block {block}, which doesn't exist"
+      :several_exits(one, other) => "the exits at instructions {one} and {other} both fired"
+    }
+  }
+}
+
+pub Stuck is Shown {
+  fn text(self) -> Text {
+    match self {
+      :no_exit_fired => "no exit fired"
+      :unaccounted(slot) => "the output of instruction {slot} never got a token"
+    }
+  }
+}
+
+// What became of one block, and what it cost.
+pub data Step { abort: Abort?, cycles: Int, executed: Int, wasted: Int }
+
+// Fetches and runs one block of a program that has `block_count`, and commits it if it may.
+internal inline fn Machine.step(
+  edit self,
+  edit window: Window,
+  block: WiredBlock,
+  block_count: Size,
+  timing: Timing,
+) -> Step {
+  size = block.nodes.size
+  board = window.execute(block, @registers, @memory, timing)
+  cycles = size.ceil_div(timing.fetch_width) + board.cycle
+  executed = board.executed(block).count_ones()
+  match judge(block, board, window, block_count) {
+    :abort(abort) => Step { abort, cycles, executed, wasted: size }
+    :commit(next_block, useful) => {
+      @commit(block, board, window, next_block)
+      Step {
+        abort: none,
+        cycles: cycles + timing.commit,
+        executed,
+        wasted: size - useful.count_ones(),
+      }
+    }
+  }
+}
+
+type Verdict = commit(next_block: Size?, useful: Mask) | abort(Abort)
+
+// Where several things are wrong, the order here picks one, so that the timing doesn't.
+inline fn judge(
+  block: WiredBlock,
+  board: Scoreboard,
+  window: Window,
+  block_count: Size,
+) -> Verdict {
+  if first(block.outputs & ~board.arrived) is some(slot) {
+    return :abort(:stuck(:unaccounted(slot)))
+  }
+
+  useful = causes_of(block.outputs, window)
+  if first(useful & board.faulted) is some(slot) {
+    return :abort(:faulted(fault_at(slot, block, window)))
+  }
+
+  var fired = block.exits & ~board.empty
+  if fired == 0 { return :abort(:stuck(:no_exit_fired)) }
+  exit = pop_first(edit fired)
+  if first(fired) is some(other) { return :abort(:faulted(:several_exits(exit, other))) }
+  if block.nodes[exit].opcode == :halt { return :commit(none, useful) }
+
+  target = window.tokens[exit].value
+  if 0 <= target < block_count {
+    :commit(target, useful)
+  } else {
+    :abort(:faulted(:bad_jump(exit, target)))
+  }
+}
+
+inline fn causes_of(slots: Mask, window: Window) -> Mask {
+  var causes: Mask = 0, rest = slots
+  while rest != 0 { causes |= window.tokens[pop_first(edit rest)].causes }
+  causes
+}
+
+fn fault_at(slot: Slot, block: WiredBlock, window: Window) -> Fault {
+  if block.nodes[slot].opcode.kind == :arithmetic {
+    :division_by_zero(slot)
+  } else {
+    :bad_address(slot, window.tokens[slot].value)
+  }
+}
+
+inline fn Machine.commit(
+  edit self,
+  block: WiredBlock,
+  board: Scoreboard,
+  window: Window,
+  next_block: Size?,
+) {
+  var rest = block.writes
+  while rest != 0 {
+    register: Register = rest.trailing_zeros()
+    writer = block.writers[register]
+    if not has(board.empty, writer) { @registers[register] = window.tokens[writer].value }
+    rest &= rest - 1
+  }
+
+  window.stores.commit(edit @memory)
+  @next_block = next_block
+}
