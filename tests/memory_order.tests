@@ -1,0 +1,86 @@
+// Loads and stores follow their numbers, and not their slots or when their operands arrive.
+
+import blockproc { Machine, Program, Stop, Timing, assemble }
+
+// Runs one block on memory that holds 1, 2, 3, 4, on a narrow processor and a wide one.
+fn outcome(source: Str) -> (Stop, Machine) {
+  var machine = Machine { memory: [1, 2, 3, 4] }
+  report = Program.new(assemble(source)).run(edit machine, 1, Timing { issue_width: each(1, 64) })
+  (report.stop, machine)
+}
+
+test "a load waits for a slow store with a lower number" {
+  (stop, machine) = outcome("""
+    block a writes r1 stores 0
+      fetch: load32 @1 -> r1
+      read r0 -> fetch.left save.left
+      constant #99 -> slow.left
+      slow: div #11 -> save.right
+      save: store8 @0 #2
+      halt
+    """)
+
+  expect stop == :halted and machine.registers[1] == 0x04_09_02_01
+}
+
+test "a slow load doesn't see a store with a higher number" {
+  (stop, machine) = outcome("""
+    block a writes r1 stores 1
+      read r0 -> save.left save.right
+      save: store32 @1
+      read r0 -> slow.left
+      slow: div #1 -> fetch.left
+      fetch: load16 @0 #1 -> r1
+      halt
+    """)
+
+  expect stop == :halted and machine.registers[1] == 0x03_02 and machine.memory == [0, 0, 0, 0]
+}
+
+test "where stores overlap, the highest number wins" {
+  (stop, machine) = outcome("""
+    block a stores 4 31
+      read r0 -> last.left last.right
+      last: store16 @31 #1
+      read r0 -> first.left slow.left
+      slow: sub #1 -> first.right
+      first: store32 @4
+      halt
+    """)
+
+  expect stop == :halted and machine.memory == [255, 0, 0, 255]
+}
+
+test "a store that's partly outside memory stops the others too" {
+  (stop, machine) = outcome("""
+    block a stores 0 1
+      read r0 -> good.left good.right
+      good: store8 @0
+      read r0 -> bad.left bad.right
+      bad: store16 @1 #3
+      halt
+    """)
+
+  expect stop == :faulted(:bad_address(3, 3)) and machine.memory == [1, 2, 3, 4]
+}
+
+fn store_of_a_later_load(condition: Str) -> Text {
+  """
+    block a writes r1 stores 0
+      save: store8 @0 #3 {condition}
+      fetch: load8 @1 -> save.right r1
+      read r0 -> save.left fetch.left
+      constant #1 -> save.predicate
+      halt
+    """
+}
+
+test "a store that needs a later load is stuck" {
+  expect outcome(store_of_a_later_load("if_true"))
+    == (:stuck(:unaccounted(0)), Machine { memory: [1, 2, 3, 4] })
+}
+
+test "a store's empty token frees the loads that were waiting for it" {
+  (stop, machine) = outcome(store_of_a_later_load("if_false"))
+  expect stop == :halted and machine.registers[1] == 1 and machine.memory == [1, 2, 3, 4]
+}
