@@ -1,0 +1,40 @@
+// Compares two ways to compile one loop, and then shows a block that fails as a whole.
+
+import blockproc { Machine, Program, Timing }
+
+const branching: Str = embed "collatz_branching.blocks"
+const predicated: Str = embed "collatz_predicated.blocks"
+const swap_source: Str = embed "swap.blocks"
+
+fn main() {
+  Console.print("Collatz steps from 27")
+  for issue_width in [1, 4] {
+    count_steps("branching ", branching, Timing { issue_width })
+    count_steps("predicated", predicated, Timing { issue_width })
+  }
+
+  Console.print("\nSwapping two bytes of [10, 20, 30]")
+  swap_bytes(0, 2)
+  swap_bytes(0, 3)
+}
+
+fn count_steps(name: Str, source: Str, timing: Timing) {
+  program = Program.new(blockproc.assemble(source))
+  var machine = Machine {}
+  machine.registers[1] = 27
+  report = program.run(edit machine, 1000, timing)
+  Console.print(
+    "  {name} {timing.issue_width} wide: {machine.registers[2]} steps, {report.committed} blocks, "
+      + "{report.cycles} cycles, {report.wasted} of {report.fetched} wasted, {report.stop}"
+  )
+}
+
+fn swap_bytes(first: Int, second: Int) {
+  image = blockproc.encode(blockproc.assemble(swap_source))
+  var machine = Machine { memory: [10, 20, 30] }
+  machine.registers[1] = first
+  machine.registers[2] = second
+  report = Program.load(image).run(edit machine, 1)
+  memory = machine.memory.map(byte => Int(byte))
+  Console.print("  {first} and {second}: {memory}, r3 = {machine.registers[3]}, {report.stop}")
+}
