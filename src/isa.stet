@@ -16,39 +16,39 @@ pub type Order = Int where 0 <= it < order_count
 pub type Kind = constant | read | move | merge | arithmetic | load | store | jump | halt
 
 // An opcode's position here is its number in the binary format, so add new ones at the end.
-pub table Opcode | kind: Kind  | bytes: u8 {
-  constant       | :constant   | 0
-  read           | :read       | 0
-  move           | :move       | 0
-  merge          | :merge      | 0
-  add            | :arithmetic | 0
-  sub            | :arithmetic | 0
-  mul            | :arithmetic | 0
-  div            | :arithmetic | 0
-  rem            | :arithmetic | 0
-  bit_and        | :arithmetic | 0
-  bit_or         | :arithmetic | 0
-  bit_xor        | :arithmetic | 0
-  shl            | :arithmetic | 0
-  shr            | :arithmetic | 0
-  sar            | :arithmetic | 0
-  eq             | :arithmetic | 0
-  ne             | :arithmetic | 0
-  lt             | :arithmetic | 0
-  le             | :arithmetic | 0
-  gt             | :arithmetic | 0
-  ge             | :arithmetic | 0
-  ltu            | :arithmetic | 0
-  load8          | :load       | 1
-  load16         | :load       | 2
-  load32         | :load       | 4
-  load64         | :load       | 8
-  store8         | :store      | 1
-  store16        | :store      | 2
-  store32        | :store      | 4
-  store64        | :store      | 8
-  jump           | :jump       | 0
-  halt           | :halt       | 0
+pub table Opcode | kind: Kind {
+  constant       | :constant
+  read           | :read
+  move           | :move
+  merge          | :merge
+  add            | :arithmetic
+  sub            | :arithmetic
+  mul            | :arithmetic
+  div            | :arithmetic
+  rem            | :arithmetic
+  bit_and        | :arithmetic
+  bit_or         | :arithmetic
+  bit_xor        | :arithmetic
+  shl            | :arithmetic
+  shr            | :arithmetic
+  sar            | :arithmetic
+  eq             | :arithmetic
+  ne             | :arithmetic
+  lt             | :arithmetic
+  le             | :arithmetic
+  gt             | :arithmetic
+  ge             | :arithmetic
+  ltu            | :arithmetic
+  load8          | :load
+  load16         | :load
+  load32         | :load
+  load64         | :load
+  store8         | :store
+  store16        | :store
+  store32        | :store
+  store64        | :store
+  jump           | :jump
+  halt           | :halt
 }
 
 // An instruction with a condition waits for a predicate, in which any value but 0 means true.

@@ -3,9 +3,9 @@
 
 import hint
 import ./alu
-import ./isa { Opcode, Slot, register_count, slot_count }
+import ./isa { Slot, register_count, slot_count }
 import ./mask { Mask, bit, has, pop_first }
-import ./store_queue { Span, StoreQueue }
+import ./store_queue { Span, StoreQueue, Width }
 import ./timing { Latency, Timing }
 import ./wiring { Node, WiredBlock }
 
@@ -17,8 +17,6 @@ pub data Token {
   causes: Mask = 0,
   // The consumers that won't execute because of it.
   cancels: Mask = 0,
-  // While it's in flight, the cycle in which it arrives.
-  due: Int = 0,
 }
 
 // How far each of a block's instructions has got.
@@ -42,10 +40,15 @@ pub data Scoreboard {
 
 // Room for one block's work. A token is left over from an earlier block until its slot is issued or
 // canceled. The extra one, at `no_sender`, is always 0, so a missing operand needs no branch.
-pub data Window { tokens: [Token; slot_count + 1], stores: StoreQueue }
+pub data Window {
+  tokens: [Token; slot_count + 1],
+  // For each token in flight, the cycle in which it arrives.
+  due: [Int; slot_count],
+  stores: StoreQueue,
+}
 
 pub fn Window.new() -> Window {
-  Window { tokens: [Token {}; slot_count + 1], stores: StoreQueue.new() }
+  Window { tokens: [Token {}; slot_count + 1], due: [0; slot_count], stores: StoreQueue.new() }
 }
 
 pub inline fn Window.execute(
@@ -136,24 +139,38 @@ inline fn Window.issue(
 ) {
   board.waiting &= ~bit(slot)
   node = block.nodes[slot]
-  if node.opcode == :merge { return @merge(edit board, block, slot) }
-
   left = @tokens[node.left].value
   right = @tokens[node.right].value
   causes = bit(slot)
     | @tokens[node.left].causes
     | @tokens[node.right].causes
     | @tokens[node.predicate].causes
-  if causes & board.faulted != 0 { return @send_fault(edit board, block, slot, causes) }
+
+  // A merge may pass over its faulty operand, so it decides for itself.
+  if causes & board.faulted != 0 and node.opcode != :merge {
+    return @send_fault(edit board, block, slot, causes)
+  }
 
   // Where an immediate stands for an operand, that operand reads as 0, so adding them gives it.
   address = left +% Int(node.immediate)
-  outcome: Int? = match node.opcode.kind {
-    :constant | :move | :merge | :jump | :halt => address
-    :read => registers[node.immediate]
-    :arithmetic => alu.compute(node.opcode, left, right +% Int(node.immediate))
-    :load => @load(node, memory, address)
-    :store => @store(node, memory, address, right)
+  operand = right +% Int(node.immediate)
+
+  // This is one match on the opcode, and not on its kind, so that it compiles to a single jump.
+  (outcome, cycles): (Int?, Latency) = match node.opcode {
+    :merge => return @merge(edit board, block, slot)
+    :constant | :move | :jump | :halt => (address, 1)
+    :read => (registers[node.immediate], 1)
+    :load8 => (@load(node, memory, address, 1), timing.load)
+    :load16 => (@load(node, memory, address, 2), timing.load)
+    :load32 => (@load(node, memory, address, 4), timing.load)
+    :load64 => (@load(node, memory, address, 8), timing.load)
+    :store8 => (@store(node, memory, address, 1, right), 1)
+    :store16 => (@store(node, memory, address, 2, right), 1)
+    :store32 => (@store(node, memory, address, 4, right), 1)
+    :store64 => (@store(node, memory, address, 8, right), 1)
+    :mul => (alu.compute(:mul, left, operand), timing.multiply)
+    :div | :rem => (alu.compute(node.opcode, left, operand), timing.divide)
+    else => (alu.compute(node.opcode, left, operand), 1)
   }
 
   value = outcome else {
@@ -162,7 +179,7 @@ inline fn Window.issue(
     return @send_fault(edit board, block, slot, causes)
   }
 
-  @send_value(edit board, block, slot, value, causes, latency(node.opcode, timing))
+  @send_value(edit board, block, slot, value, causes, cycles)
 }
 
 // Passes on the left token, or the right one if the left is empty.
@@ -180,24 +197,22 @@ inline fn Window.merge(edit self, edit board: Scoreboard, block: WiredBlock, slo
   }
 }
 
-inline fn Window.load(self, node: Node, memory: [u8], address: Int) -> Int? {
-  span = try Span.inside(memory, address, node.opcode.bytes)
+inline fn Window.load(self, node: Node, memory: [u8], address: Int, width: Width) -> Int? {
+  span = try Span.inside(memory, address, width)
   Int.wrap(@stores.load(memory, node.order, span))
 }
 
-inline fn Window.store(edit self, node: Node, memory: [u8], address: Int, value: Int) -> Int? {
-  span = try Span.inside(memory, address, node.opcode.bytes)
+inline fn Window.store(
+  edit self,
+  node: Node,
+  memory: [u8],
+  address: Int,
+  width: Width,
+  value: Int,
+) -> Int? {
+  span = try Span.inside(memory, address, width)
   @stores.hold(node.order, span, u64.wrap(value))
   value
-}
-
-inline fn latency(opcode: Opcode, timing: Timing) -> Latency {
-  match opcode {
-    :mul => timing.multiply
-    :div | :rem => timing.divide
-    :load8 | :load16 | :load32 | :load64 => timing.load
-    else => 1
-  }
 }
 
 // A value cancels the consumers whose condition it doesn't meet.
@@ -212,11 +227,11 @@ inline fn Window.send_value(
 ) {
   node = block.nodes[slot]
   cancels = node.to_predicate & (if value == 0 { block.if_true } else { block.if_false })
-  @tokens[slot] = Token { ..@tokens[slot], value, causes, cancels }
+  @tokens[slot] = Token { value, causes, cancels }
   if cycles == 1 {
     board.deliver(slot, node, cancels)
   } else {
-    @tokens[slot].due = board.cycle + cycles
+    @due[slot] = board.cycle + cycles
     board.in_flight |= bit(slot)
   }
 }
@@ -251,7 +266,7 @@ inline fn Window.send_fault(
 
 inline fn Window.next_arrival(self, in_flight: Mask) -> Int {
   var earliest = Int.max_value(), rest = in_flight
-  while rest != 0 { earliest = min(earliest, @tokens[pop_first(edit rest)].due) }
+  while rest != 0 { earliest = min(earliest, @due[pop_first(edit rest)]) }
   earliest
 }
 
@@ -260,7 +275,7 @@ inline fn Window.land(self, edit board: Scoreboard, block: WiredBlock) {
   var rest = board.in_flight
   while rest != 0 {
     slot = pop_first(edit rest)
-    if @tokens[slot].due > board.cycle { continue }
+    if @due[slot] > board.cycle { continue }
     board.in_flight &= ~bit(slot)
     board.deliver(slot, block.nodes[slot], @tokens[slot].cancels)
   }
