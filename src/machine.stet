@@ -56,6 +56,12 @@ internal inline fn Machine.step(
   block_count: Size,
   timing: Timing,
 ) -> Step {
+  // A faulting or stuck block changes nothing, and any other has met `commit`'s requirements.
+  claim if result.abort is none { Machine.commit called } else { identical(self, old self) }
+  claim every register in 0..register_count {
+    has_bit32(block.writes, register) or @registers[register] == (old @registers)[register]
+  }
+
   size = block.nodes.size
   board = window.execute(block, @registers, @memory, timing)
   cycles = size.ceil_div(timing.fetch_width) + board.cycle
@@ -83,6 +89,16 @@ inline fn judge(
   window: Window,
   block_count: Size,
 ) -> Verdict {
+  claim if result is :commit(_, _) {
+    is_accounted_for(block, board) and one_exit_fired(block, board)
+  }
+
+  // A block isn't refused without cause.
+  claim if is_accounted_for(block, board) and one_exit_fired(block, board) and board.faulted == 0 {
+    result is :commit(_, _)
+      or (result is :abort(:faulted(:bad_jump(_, number))) and not (0 <= number < block_count))
+  }
+
   if first(block.outputs & ~board.arrived) is some(slot) {
     return :abort(:stuck(:unaccounted(slot)))
   }
@@ -127,8 +143,24 @@ inline fn Machine.commit(
   window: Window,
   next_block: Size?,
 ) {
+  proved require is_accounted_for(block, board), one_exit_fired(block, board)
+  claim every register in 0..register_count {
+    @registers[register]
+      == (value_for(register, block, board, window) else (old @registers)[register])
+  }
+
   var rest = block.writes
   while rest != 0 {
+    invariant rest & ~block.writes == 0
+    invariant every other in 0..register_count {
+      @registers[other]
+        == if has_bit32(rest, other) {
+          (old @registers)[other]
+        } else {
+          value_for(other, block, board, window) else (old @registers)[other]
+        }
+    }
+
     register: Register = rest.trailing_zeros()
     writer = block.writers[register]
     if not has(board.empty, writer) { @registers[register] = window.tokens[writer].value }
@@ -137,4 +169,28 @@ inline fn Machine.commit(
 
   window.stores.commit(edit @memory)
   @next_block = next_block
+}
+
+// Every output has been sent its token.
+spec fn is_accounted_for(block: WiredBlock, board: Scoreboard) -> Bool {
+  every slot in 0..64 {
+    has_bit(board.arrived, slot) or not has_bit(block.outputs, slot)
+  }
+}
+
+spec fn one_exit_fired(block: WiredBlock, board: Scoreboard) -> Bool {
+  (block.exits & ~board.empty).count_ones() == 1
+}
+
+// This is none if the register isn't declared, or was sent an empty token.
+spec fn value_for(
+  register: Register,
+  block: WiredBlock,
+  board: Scoreboard,
+  window: Window,
+) -> Int? {
+  writer = block.writers[register]
+  is_written =
+    has_bit32(block.writes, register) and writer < 64 and not has_bit(board.empty, writer)
+  if is_written { window.tokens[writer].value } else { none }
 }

@@ -24,9 +24,19 @@ pub inline fn pop_first(edit mask: Mask) -> Slot {
 }
 
 // Returns the instructions that pass a test.
-pub fn slots_where(instructions: Instructions, passes: fn(Instruction) -> Bool) -> Mask {
+pub fn slots_where(instructions: Instructions, passes: pure fn(Instruction) -> Bool) -> Mask {
+  claim every slot in 0..64 {
+    has_bit(result, slot) == (slot < instructions.size and passes(instructions[slot]))
+  }
+
   var mask: Mask = 0
+  proof zero_has_no_bits()
   for slot, instruction in instructions {
+    invariant every other in 0..64 {
+      has_bit(mask, other) == (other < slot and passes(instructions[other]))
+    }
+
+    proof set_bit_if(mask, slot, true)
     if passes(instruction) { mask |= bit(slot) }
   }
 

@@ -72,8 +72,16 @@ pub fn Program.run(
   max_blocks: Int,
   timing: Timing = Timing {},
 ) -> Report {
+  claim terminates
+  claim 0 <= result.committed <= max(max_blocks, 0)
+  claim if result.stop is :faulted(_) | :stuck(_) { result.committed < max_blocks }
+  claim if result.committed == 0 { identical(machine, old machine) }
+  claim (result.stop == :halted) == (machine.next_block is none)
+
   var window = Window.new(), report = Report { stop: :halted }
   while machine.next_block is some(number) {
+    decreases max(max_blocks, 0) - report.committed
+
     block = @blocks.get(number) else return Report { ..report, stop: :bad_start }
     if report.committed >= max_blocks { return Report { ..report, stop: :block_limit } }
 

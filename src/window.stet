@@ -67,25 +67,35 @@ pub inline fn Window.execute(
   }
 
   while block.outputs & ~board.arrived != 0 {
+    decreases (board.waiting, board.in_flight)
+
     // A cycle acts on how things stood when it began, though the board changes as it goes.
     arrived = board.arrived
     waiting = board.waiting
     var canceled = waiting & board.doomed, ready = board.ready()
     while canceled != 0 {
+      invariant board.waiting <= waiting
+
       @cancel(edit board, block, pop_first(edit canceled), arrived)
     }
 
+    spec in_flight = board.in_flight
     var room: Int = timing.issue_width
     while ready != 0 and room > 0 {
+      invariant ready & ~waiting == 0
+      invariant board.waiting < waiting
+        or (board.waiting == waiting and board.in_flight == in_flight)
+
       slot = pop_first(edit ready)
       if block.nodes[slot].earlier_stores & ~arrived != 0 { continue }
       @issue(edit board, block, slot, registers, memory, timing)
       room -= 1
     }
 
+    // An idle block skips ahead to its next token, or is stuck if none is coming.
     is_idle = board.waiting == waiting
     if is_idle and board.in_flight == 0 { break }
-    board.cycle = if is_idle { @next_arrival(board.in_flight) } else { board.cycle + 1 }
+    board.cycle = if is_idle { @due[@next_to_arrive(board.in_flight)] } else { board.cycle + 1 }
     @land(edit board, block)
   }
 
@@ -137,6 +147,8 @@ inline fn Window.issue(
   memory: [u8],
   timing: Timing,
 ) {
+  claim board.waiting == old board.waiting & ~bit(slot)
+
   board.waiting &= ~bit(slot)
   node = block.nodes[slot]
   left = @tokens[node.left].value
@@ -264,16 +276,34 @@ inline fn Window.send_fault(
   board.deliver(slot, block.nodes[slot], 0)
 }
 
-inline fn Window.next_arrival(self, in_flight: Mask) -> Int {
-  var earliest = Int.max_value(), rest = in_flight
-  while rest != 0 { earliest = min(earliest, @due[pop_first(edit rest)]) }
+inline fn Window.next_to_arrive(self, in_flight: Mask) -> Slot {
+  require in_flight != 0
+  claim has(in_flight, result)
+
+  var rest = in_flight
+  var earliest = pop_first(edit rest)
+  while rest != 0 {
+    invariant has(in_flight, earliest) and rest & ~in_flight == 0
+
+    slot = pop_first(edit rest)
+    if @due[slot] < @due[earliest] { earliest = slot }
+  }
+
   earliest
 }
 
 // Delivers the tokens whose latency is up.
 inline fn Window.land(self, edit board: Scoreboard, block: WiredBlock) {
+  claim board.in_flight & ~old board.in_flight == 0
+  claim every slot in 0..64 { not has(board.in_flight, slot) or @due[slot] > board.cycle }
+
   var rest = board.in_flight
   while rest != 0 {
+    invariant board.in_flight & ~old board.in_flight == 0
+    invariant every other in 0..64 {
+      not has(board.in_flight, other) or has(rest, other) or @due[other] > board.cycle
+    }
+
     slot = pop_first(edit rest)
     if @due[slot] > board.cycle { continue }
     board.in_flight &= ~bit(slot)
