@@ -1,6 +1,6 @@
 // The state that programs see, and the one step that changes it: a whole block, or nothing.
 
-import ./isa { Register, Slot, register_count }
+import ./isa { Register, Slot, order_count, register_count }
 import ./mask { Mask, first, has, pop_first }
 import ./timing { Timing }
 import ./window { Scoreboard, Window }
@@ -147,6 +147,10 @@ inline fn Machine.commit(
   claim every register in 0..register_count {
     @registers[register]
       == (value_for(register, block, board, window) else (old @registers)[register])
+  }
+
+  claim every address in 0..@memory.size {
+    @memory[address] == window.stores.byte_before(order_count, old @memory, address)
   }
 
   var rest = block.writes
