@@ -1,6 +1,6 @@
 // The state that programs see, and the one step that changes it: a whole block, or nothing.
 
-import ./isa { Register, Slot, order_count, register_count }
+import ./isa { Register, Slot, order_count, register_count, slot_count }
 import ./mask { Mask, first, has, pop_first }
 import ./timing { Timing }
 import ./window { Scoreboard, Window }
@@ -177,7 +177,7 @@ inline fn Machine.commit(
 
 // Every output has been sent its token.
 spec fn is_accounted_for(block: WiredBlock, board: Scoreboard) -> Bool {
-  every slot in 0..64 {
+  every slot in 0..slot_count {
     has_bit(board.arrived, slot) or not has_bit(block.outputs, slot)
   }
 }
@@ -195,6 +195,6 @@ spec fn value_for(
 ) -> Int? {
   writer = block.writers[register]
   is_written =
-    has_bit32(block.writes, register) and writer < 64 and not has_bit(board.empty, writer)
+    has_bit32(block.writes, register) and writer < slot_count and not has_bit(board.empty, writer)
   if is_written { window.tokens[writer].value } else { none }
 }

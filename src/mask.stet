@@ -1,6 +1,6 @@
 // Sets of a block's instructions, each in one word.
 
-import ./isa { Instruction, Instructions, Slot }
+import ./isa { Instruction, Instructions, Slot, slot_count }
 
 // Bit n stands for the instruction in slot n.
 pub type Mask = u64
@@ -25,14 +25,14 @@ pub inline fn pop_first(edit mask: Mask) -> Slot {
 
 // Returns the instructions that pass a test.
 pub fn slots_where(instructions: Instructions, passes: pure fn(Instruction) -> Bool) -> Mask {
-  claim every slot in 0..64 {
+  claim every slot in 0..slot_count {
     has_bit(result, slot) == (slot < instructions.size and passes(instructions[slot]))
   }
 
   var mask: Mask = 0
   proof zero_has_no_bits()
   for slot, instruction in instructions {
-    invariant every other in 0..64 {
+    invariant every other in 0..slot_count {
       has_bit(mask, other) == (other < slot and passes(instructions[other]))
     }
 

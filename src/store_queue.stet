@@ -32,6 +32,7 @@ pub inline fn StoreQueue.hold(edit self, order: Order, span: Span, value: u64) {
 
 // Returns what the span would hold if just the stores numbered below `order` had been made.
 pub inline fn StoreQueue.load(self, memory: [u8], order: Order, span: Span) -> u64 {
+  require span.address + span.width <= memory.size
   claim every at in 0..8 {
     byte_of(result, at)
       == if at < span.width { @byte_before(order, memory, span.address + at) } else { 0 }
@@ -84,11 +85,11 @@ pub inline fn StoreQueue.commit(self, edit memory: [u8]) {
 inline fn pop_order(edit orders: u32) -> Order {
   require orders != 0
   claim orders < old orders and has_bit32(old orders, result)
-  claim every order in 0..32 {
+  claim every order in 0..order_count {
     has_bit32(orders, order) == (has_bit32(old orders, order) and order != result)
   }
 
-  claim every order in 0..32 { order >= result or not has_bit32(old orders, order) }
+  claim every order in 0..order_count { order >= result or not has_bit32(old orders, order) }
 
   lowest = orders.trailing_zeros()
   orders &= orders - 1
@@ -180,7 +181,7 @@ spec fn Span.covers(self, address: Int) -> Bool { @address <= address < @address
 
 // Whether `part` has just those numbers of `whole` that are in from..to.
 spec fn is_part(part: u32, whole: u32, from: Int, to: Int) -> Bool {
-  every order in 0..32 {
+  every order in 0..order_count {
     has_bit32(part, order) == (has_bit32(whole, order) and from <= order < to)
   }
 }

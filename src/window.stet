@@ -92,11 +92,10 @@ pub inline fn Window.execute(
       room -= 1
     }
 
-    // An idle block skips ahead to its next token, or is stuck if none is coming.
+    // An idle block is stuck, unless a token is still to come.
     is_idle = board.waiting == waiting
     if is_idle and board.in_flight == 0 { break }
-    board.cycle = if is_idle { @due[@next_to_arrive(board.in_flight)] } else { board.cycle + 1 }
-    @land(edit board, block)
+    @advance(edit board, block, is_idle)
   }
 
   board
@@ -276,6 +275,16 @@ inline fn Window.send_fault(
   board.deliver(slot, block.nodes[slot], 0)
 }
 
+// Moves on a cycle, or if the block is idle, to the cycle in which its next token arrives.
+inline fn Window.advance(self, edit board: Scoreboard, block: WiredBlock, is_idle: Bool) {
+  claim if is_idle { board.in_flight < old board.in_flight }
+
+  awaited: Slot? = if is_idle { @next_to_arrive(board.in_flight) } else { none }
+  board.cycle = if awaited is some(slot) { @due[slot] } else { board.cycle + 1 }
+  @land(edit board, block)
+  prove if awaited is some(slot) { not has(board.in_flight, slot) }
+}
+
 inline fn Window.next_to_arrive(self, in_flight: Mask) -> Slot {
   require in_flight != 0
   claim has(in_flight, result)
@@ -294,13 +303,13 @@ inline fn Window.next_to_arrive(self, in_flight: Mask) -> Slot {
 
 // Delivers the tokens whose latency is up.
 inline fn Window.land(self, edit board: Scoreboard, block: WiredBlock) {
-  claim board.in_flight & ~old board.in_flight == 0
-  claim every slot in 0..64 { not has(board.in_flight, slot) or @due[slot] > board.cycle }
+  claim board.in_flight <= old board.in_flight
+  claim every slot in 0..slot_count { not has(board.in_flight, slot) or @due[slot] > board.cycle }
 
   var rest = board.in_flight
   while rest != 0 {
-    invariant board.in_flight & ~old board.in_flight == 0
-    invariant every other in 0..64 {
+    invariant board.in_flight <= old board.in_flight
+    invariant every other in 0..slot_count {
       not has(board.in_flight, other) or has(rest, other) or @due[other] > board.cycle
     }
 
