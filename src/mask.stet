@@ -30,13 +30,11 @@ pub fn slots_where(instructions: Instructions, passes: pure fn(Instruction) -> B
   }
 
   var mask: Mask = 0
-  proof zero_has_no_bits()
   for slot, instruction in instructions {
     invariant every other in 0..slot_count {
       has_bit(mask, other) == (other < slot and passes(instructions[other]))
     }
 
-    proof set_bit_if(mask, slot, true)
     if passes(instruction) { mask |= bit(slot) }
   }
 

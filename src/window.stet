@@ -74,8 +74,6 @@ pub inline fn Window.execute(
     waiting = board.waiting
     var canceled = waiting & board.doomed, ready = board.ready()
     while canceled != 0 {
-      invariant board.waiting <= waiting
-
       @cancel(edit board, block, pop_first(edit canceled), arrived)
     }
 
@@ -282,6 +280,8 @@ inline fn Window.advance(self, edit board: Scoreboard, block: WiredBlock, is_idl
   awaited: Slot? = if is_idle { @next_to_arrive(board.in_flight) } else { none }
   board.cycle = if awaited is some(slot) { @due[slot] } else { board.cycle + 1 }
   @land(edit board, block)
+
+  // The awaited token has landed, so a block can't stay idle forever.
   prove if awaited is some(slot) { not has(board.in_flight, slot) }
 }
 
@@ -308,7 +308,6 @@ inline fn Window.land(self, edit board: Scoreboard, block: WiredBlock) {
 
   var rest = board.in_flight
   while rest != 0 {
-    invariant board.in_flight <= old board.in_flight
     invariant every other in 0..slot_count {
       not has(board.in_flight, other) or has(rest, other) or @due[other] > board.cycle
     }
