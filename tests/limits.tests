@@ -1,0 +1,55 @@
+// Blocks at the format's limits, which random ones seldom reach.
+
+import blockproc {
+  Block, Instruction, Instructions, Machine, Program, Report, Timing, assemble, encode,
+}
+
+const slowest = Timing { fetch_width: 1, issue_width: 1, divide: 65_535, commit: 65_535 }
+
+fn run_once(source: Str, edit machine: Machine) -> Report {
+  Program.load(encode(assemble(source))).run(edit machine, 1, slowest)
+}
+
+test "a chain through all 64 slots, from the last to the first" {
+  var source = "block a writes r1\nhalt\nd1: div #-1 -> r1\n"
+  for slot in 2..63 { source.add("d{slot}: div #-1 -> d{slot - 1}.left\n") }
+  source.add("constant #5 -> d62.left")
+
+  var machine = Machine {}
+  cycles = 64 + 2 + 62 * 65_535 + 65_535
+  expect run_once(source, edit machine)
+    == Report { stop: :halted, committed: 1, cycles, fetched: 64, executed: 64 }
+  expect machine.registers[1] == 5
+}
+
+test "a block writes all 32 registers" {
+  var header = "block a writes", body = "constant #-1 -> n0.left\nn32: move\nhalt\n"
+  for n in 0..32 {
+    header.add(" r{n}")
+    body.add("n{n}: add #1 -> r{n} n{n + 1}.left\n")
+  }
+
+  var machine = Machine {}
+  expect run_once("{header}\n{body}", edit machine).stop == :halted
+  for n, value in machine.registers { expect value == n }
+}
+
+test "a byte passes through all 32 loads and stores" {
+  var header = "block a stores", body = "halt\n"
+  for n in reverse 0..16 {
+    header.add(" {2 * n + 1}")
+    body.add("constant #{n} -> get{n}.left put{n}.left\n")
+    body.add("get{n}: load8 @{2 * n} -> put{n}.right\nput{n}: store8 @{2 * n + 1} #1\n")
+  }
+
+  var machine = Machine { memory: List.filled_by(17, at => u8(7 + at)) }
+  expect run_once("{header}\n{body}", edit machine).stop == :halted
+  expect machine.memory == List.filled(17, u8(7))
+}
+
+test "a compiler can build a block directly, and test whether it fits" {
+  instructions =
+    Instructions.of(List.filled(64, Instruction { opcode: :halt })) else panic("64 fit")
+  expect Program.new([Block { instructions }]) succeeds
+  expect Instructions.of(List.filled(65, Instruction { opcode: :halt })) is none
+}
