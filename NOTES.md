@@ -14,3 +14,10 @@ SPEC.md is a brief, so the instruction set, the binary format and the timing are
 4. A block changes only what it declares, and an output that gets an empty token stays as it was.
 5. The timing that I choose never changes what my program computes, or why it stops.
 6. No bytes that I load, and no block that I run, can crash or hang my program.
+
+## Other rules
+ISA.md gives the processor's rules. Beyond those:
+- Running a machine that has halted does nothing, and reports `halted`. Set `next_block` to start it again.
+- A `max_blocks` of 0 or less runs nothing. A program that halts in its last allowed block reports `halted`.
+- A report counts only its own call of `run`.
+- An empty image is a program with no blocks, and starting it reports `bad_start`.
