@@ -1,7 +1,6 @@
 // Runs one block, a cycle at a time, until its outputs are accounted for or nothing can move.
 // It only reads the registers and the memory. Changing them is left to the commit.
 
-import hint
 import ./alu
 import ./isa { Slot, register_count, slot_count }
 import ./mask { Mask, bit, has, pop_first }
@@ -268,7 +267,6 @@ inline fn Window.send_fault(
   slot: Slot,
   causes: Mask,
 ) {
-  hint.cold_path()
   @tokens[slot] = Token { ..@tokens[slot], causes, cancels: 0 }
   board.deliver(slot, block.nodes[slot], 0)
 }
