@@ -1,8 +1,12 @@
 // Finds what's wrong with a block before it runs. In a block that passes, every input and every
 // declared output has exactly one sender, so no result depends on which token comes first.
 
-import ./isa { Block, Instruction, Instructions, Order, Register, Slot, Target }
+import ./isa { Block, Instruction, Order, Register, Slot, Target, order_count }
 import ./mask { Mask, bit, first, has, slots_where }
+import ./soundness {
+  access_slot, expects, has_sound_fields, has_sound_orders, has_sound_senders, has_sound_targets,
+  is_acceptable, is_access, jumps_inside, sender, store_slot,
+}
 
 pub type Flaw =
   | no_exit
@@ -49,13 +53,17 @@ fn describe(target: Target) -> Text {
 
 // Checks one block of a program that has `block_count` of them.
 pub fn check_block(block: Block, block_count: Size) fails Flaw {
+  claim succeeds == is_acceptable(block, block_count)
+
   for slot, instruction in block.instructions { check_fields(instruction, slot, block_count) }
   check_senders(block)
-  check_orders(block.instructions, block.stores)
+  check_orders(block)
   if not block.instructions.any(instruction => instruction.is_exit()) { fail :no_exit }
 }
 
 fn check_fields(instruction: Instruction, slot: Slot, block_count: Size) fails Flaw {
+  claim succeeds == (has_sound_fields(instruction) and jumps_inside(instruction, block_count))
+
   kind = instruction.opcode.kind
   if instruction.immediate is some(immediate) {
     if kind == :read and Register.of(immediate) is none { fail :no_such_register(slot) }
@@ -89,6 +97,10 @@ fn Targets.has(self, target: Target) -> Bool {
 }
 
 fn Targets.remove(edit self, target: Target) {
+  claim every other: Target {
+    @has(other) == (other == :nowhere or ((old self).has(other) and other != target))
+  }
+
   match target {
     :nowhere => {}
     :register(register) => @registers &= ~bit(register)
@@ -99,6 +111,8 @@ fn Targets.remove(edit self, target: Target) {
 }
 
 fn check_senders(block: Block) fails Flaw {
+  claim succeeds == has_sound_senders(block)
+
   expected = Targets {
     registers: block.writes,
     predicates: slots_where(block.instructions, instruction => instruction.takes_predicate()),
@@ -108,6 +122,14 @@ fn check_senders(block: Block) fails Flaw {
 
   var unsent = copy expected
   for slot, instruction in block.instructions {
+    invariant every earlier in 0..slot { has_sound_targets(block, earlier) }
+    invariant every target: Target {
+      target == :nowhere
+        or unsent.has(target)
+          == (expects(block, target)
+            and not (sender(block, target) is some(found) and found < slot))
+    }
+
     for target in instruction.targets {
       if not expected.has(target) { fail :no_such_target(slot, target) }
       if not unsent.has(target) { fail :two_senders(target) }
@@ -121,18 +143,37 @@ fn check_senders(block: Block) fails Flaw {
   if first(unsent.rights) is some(slot) { fail :no_sender(:right(slot)) }
 }
 
-fn check_orders(instructions: Instructions, declared_stores: u32) fails Flaw {
+fn check_orders(block: Block) fails Flaw {
+  claim succeeds == has_sound_orders(block)
+
   var used: Mask = 0, stores: Mask = 0
-  for instruction in instructions {
+  for slot, instruction in block.instructions {
+    invariant every earlier in 0..slot {
+      not is_access(block.instructions[earlier])
+        or access_slot(block, block.instructions[earlier].order) == earlier
+    }
+
+    invariant every number in 0..order_count {
+      has_bit(used, number) == (access_slot(block, number) is some(found) and found < slot)
+    }
+
+    invariant every number in 0..order_count {
+      has_bit(stores, number) == (store_slot(block, number) is some(found) and found < slot)
+    }
+
+    invariant every number in 0..order_count {
+      has_bit(block.stores, number) or not has_bit(stores, number)
+    }
+
     if instruction.opcode.kind is not :load | :store { continue }
     order = instruction.order
     if has(used, order) { fail :repeated_order(order) }
     used |= bit(order)
     if instruction.opcode.kind == :store {
-      if not has(declared_stores, order) { fail :undeclared_store(order) }
+      if not has(block.stores, order) { fail :undeclared_store(order) }
       stores |= bit(order)
     }
   }
 
-  if first(u64(declared_stores) & ~stores) is some(order) { fail :missing_store(order) }
+  if first(u64(block.stores) & ~stores) is some(order) { fail :missing_store(order) }
 }

@@ -5,18 +5,34 @@ import ./isa { Instruction, Instructions, Slot, slot_count }
 // Bit n stands for the instruction in slot n.
 pub type Mask = u64
 
-pub inline fn bit(slot: Slot) -> Mask { u64(1) << slot }
+pub inline fn bit(slot: Slot) -> Mask {
+  claim every other in 0..slot_count { has_bit(result, other) == (other == slot) }
 
-pub inline fn has(mask: Mask, slot: Slot) -> Bool { mask & bit(slot) != 0 }
+  u64(1) << slot
+}
+
+pub inline fn has(mask: Mask, slot: Slot) -> Bool {
+  claim result == has_bit(mask, slot)
+
+  mask & bit(slot) != 0
+}
 
 // Returns the lowest slot in a mask.
 pub inline fn first(mask: Mask) -> Slot? {
+  claim if result is some(slot) { has_bit(mask, slot) }
+  claim every other in 0..(result else slot_count) { not has_bit(mask, other) }
+
   if mask == 0 { none } else { mask.trailing_zeros() }
 }
 
 // Removes the lowest slot from a mask, and returns it.
 pub inline fn pop_first(edit mask: Mask) -> Slot {
   require mask != 0
+  claim mask < old mask and has_bit(old mask, result)
+  claim every other in 0..result { not has_bit(old mask, other) }
+  claim every other in 0..slot_count {
+    has_bit(mask, other) == (has_bit(old mask, other) and other != result)
+  }
 
   slot = mask.trailing_zeros()
   mask &= mask - 1
