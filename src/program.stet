@@ -4,6 +4,7 @@ import ./binary { Damaged }
 import ./checker { Flaw, check_block }
 import ./isa { Block }
 import ./machine { Fault, Machine, Stuck }
+import ./soundness { is_acceptable }
 import ./timing { Timing }
 import ./window { Window }
 import ./wiring { WiredBlock, wire }
@@ -52,6 +53,9 @@ pub data Report {
 
 // Checks the blocks, and fails at the first flaw.
 pub fn Program.new(blocks: [Block]) -> Program fails Invalid {
+  claim succeeds == every block in blocks { is_acceptable(block, blocks.size) }
+  claim if succeeds { result.source() == blocks }
+
   for number, block in blocks {
     check_block(block, blocks.size) catch flaw { fail Invalid { block: number, flaw } }
   }
@@ -61,6 +65,8 @@ pub fn Program.new(blocks: [Block]) -> Program fails Invalid {
 
 // Reads blocks from the binary format, and checks them.
 pub fn Program.load(image: [u8]) -> Program fails Damaged | Invalid {
+  claim if succeeds { result.source() == binary.decode(image) }
+
   Program.new(binary.decode(image))
 }
 
@@ -99,3 +105,6 @@ pub fn Program.run(
 
   report
 }
+
+// The blocks that the program was made from.
+pub spec fn Program.source(self) -> [Block] { @blocks.map(block => block.source) }
