@@ -173,7 +173,7 @@ pub spec fn StoreQueue.byte_before(self, order: Int, memory: [u8], address: Int)
   }
 }
 
-spec fn byte_of(word: u64, at: Int) -> u8 {
+pub spec fn byte_of(word: u64, at: Int) -> u8 {
   if 0 <= at < 8 { u8.wrap(word >> (8 * at)) } else { 0 }
 }
 
