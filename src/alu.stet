@@ -4,6 +4,9 @@ import ./isa { Opcode }
 
 // Returns none for a division by zero.
 pub inline fn compute(opcode: Opcode, left: Int, right: Int) -> Int? {
+  require opcode.kind == :arithmetic
+  claim (result is none) == (opcode is :div | :rem and right == 0)
+
   match opcode {
     :add => left +% right
     :sub => left -% right
@@ -23,6 +26,6 @@ pub inline fn compute(opcode: Opcode, left: Int, right: Int) -> Int? {
     :gt => Int(left > right)
     :ge => Int(left >= right)
     :ltu => Int(u64.wrap(left) < u64.wrap(right))
-    else => panic("{opcode.name} isn't arithmetic")
+    else => never
   }
 }

@@ -10,7 +10,7 @@ import ./store_queue { Width, byte_of }
 part proofs/dataflow
 
 // A number that a register can hold. A proof's own numbers have no limit.
-type Word = Int where Int.min_value() <= it <= Int.max_value()
+pub type Word = Int where Int.min_value() <= it <= Int.max_value()
 
 // What an instruction has sent. A fault has the slots at which it began.
 pub type Signal =
@@ -125,6 +125,12 @@ pub spec fn Start.computed(self, sent: [Signal], slot: Slot, left: Word, right: 
       :value(Int.wrap(@word_before(sent, instruction.order, address, width_of(opcode))))
     }
   }
+}
+
+// The address that a load or a store is given in the end.
+pub spec fn Start.address(self, slot: Slot) -> Word {
+  instruction = @block.instructions.get(slot) else return 0
+  address_of(instruction, received(@block, @signals(), :left(slot)).number())
 }
 
 pub spec fn address_of(instruction: Instruction, left: Word) -> Word {

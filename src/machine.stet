@@ -56,6 +56,9 @@ internal inline fn Machine.step(
   block_count: Size,
   timing: Timing,
 ) -> Step {
+  proved require window.is_reusable()
+  claim window.is_reusable()
+
   // A faulting or stuck block changes nothing, and any other has met `commit`'s requirements.
   claim if result.abort is none { Machine.commit called } else { identical(self, old self) }
   claim every register in 0..register_count {

@@ -56,3 +56,9 @@ pub fn slots_where(instructions: Instructions, passes: pure fn(Instruction) -> B
 
   mask
 }
+
+pub proof fn mask_has_a_slot(mask: Mask) {
+  claim (mask != 0) == any slot in 0..slot_count { has_bit(mask, slot) }
+
+  prove if first(mask) is some(slot) { has_bit(mask, slot) }
+}

@@ -9,7 +9,7 @@ pub type Width = Int where it is 1 | 2 | 4 | 8
 // Some bytes of memory, which needn't be aligned. They hold a number with its lowest byte first.
 pub data Span { address: Size, width: Width }
 
-type Store { span: Span, value: u64 }
+pub data Store { span: Span, value: u64 }
 
 const unused = Store { span: Span { address: 0, width: 1 }, value: 0 }
 
@@ -23,9 +23,17 @@ pub inline fn Span.inside(memory: [u8], address: Int, width: Width) -> Span? {
 
 pub fn StoreQueue.new() -> StoreQueue { StoreQueue { held: 0, stores: [unused; order_count] } }
 
-pub inline fn StoreQueue.clear(edit self) { @held = 0 }
+pub inline fn StoreQueue.clear(edit self) {
+  claim every order in 0..order_count { @get(order) is none }
+
+  @held = 0
+}
 
 pub inline fn StoreQueue.hold(edit self, order: Order, span: Span, value: u64) {
+  claim every other in 0..order_count {
+    @get(other) == if other == order { Store { span, value } } else { (old self).get(other) }
+  }
+
   @stores[order] = Store { span, value }
   @held |= u32(1) << order
 }
@@ -160,6 +168,11 @@ inline fn write_span(edit memory: [u8], span: Span, value: u64) {
     2 => memory.store_le16(span.address, u16.wrap(value))
     else => memory[span.address] = u8.wrap(value)
   }
+}
+
+// The store that's held under a number.
+pub spec fn StoreQueue.get(self, order: Order) -> Store? {
+  if has_bit32(@held, order) { @stores[order] } else { none }
 }
 
 // What a byte of memory would be if the stores numbered below `order` were made, one after another.

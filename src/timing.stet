@@ -7,6 +7,7 @@ pub type PerCycle = Int where 1 <= it <= slot_count
 
 // The cycles from when an instruction issues until its consumers can.
 pub type Latency = u16 where it >= 1
+pub const max_latency: Int = u16.max_value()
 
 // Every instruction that isn't named here has a latency of 1.
 pub data Timing {

@@ -2,11 +2,18 @@
 // It only reads the registers and the memory. Changing them is left to the commit.
 
 import ./alu
-import ./isa { Slot, register_count, slot_count }
-import ./mask { Mask, bit, has, pop_first }
-import ./store_queue { Span, StoreQueue, Width }
-import ./timing { Latency, Timing }
-import ./wiring { Node, WiredBlock }
+import ./dataflow {
+  Signal, Start, Word, stores_are_settled, is_canceled, nothing_more_comes, received, sent_by,
+  signals_are_settled, signals_suit_their_slots, width_of, word_has_bytes,
+}
+import ./isa { Block, Slot, Target, order_count, register_count, slot_count }
+import ./mask { Mask, bit, has, mask_has_a_slot, pop_first }
+import ./soundness { expects, is_sound, sender, store_slot }
+import ./store_queue { Span, Store, StoreQueue, Width }
+import ./timing { Latency, Timing, max_latency }
+import ./wiring { Node, Sender, WiredBlock, no_sender }
+
+part proofs/issue, proofs/window
 
 // What an instruction has sent. Its consumers read it from here, so it's never copied.
 pub data Token {
@@ -20,6 +27,7 @@ pub data Token {
 
 // How far each of a block's instructions has got.
 pub data Scoreboard {
+  start: ProofOnly<Start>,
   // It has neither issued nor been canceled.
   waiting: Mask,
   lacks_left: Mask,
@@ -57,8 +65,26 @@ pub inline fn Window.execute(
   memory: [u8],
   timing: Timing,
 ) -> Scoreboard {
+  proved require @is_reusable()
+  claim @is_reusable()
+  claim result.start == Start { block: block.source, registers, memory }
+
+  // Whatever has arrived is this block's own token, and so are the queued stores.
+  claim @shows_signals(result)
+  claim has_true_stores(@stores, result.start, result.arrived)
+
+  // It only gives up on an output that can never get a token.
+  claim every slot in 0..slot_count {
+    has_bit(result.arrived, slot)
+      or not has_bit(block.outputs, slot)
+      or sent_by(result.start.signals(), slot) == :missing
+  }
+
+  claim 0 <= result.cycle <= slot_count * max_latency
+
   @stores.clear()
   var board = Scoreboard {
+    start: proof_only(Start { block: block.source, registers, memory }),
     waiting: block.all,
     lacks_left: block.takes_left,
     lacks_right: block.takes_right,
@@ -67,23 +93,58 @@ pub inline fn Window.execute(
 
   while block.outputs & ~board.arrived != 0 {
     decreases (board.waiting, board.in_flight)
+    invariant board.start == Start { block: block.source, registers, memory }
+    invariant @is_consistent(board, block)
+    invariant 0 <= board.cycle <= latest_cycle(board.waiting, slot_count)
+    invariant @is_due_by(board.in_flight, latest_cycle(board.waiting, slot_count))
 
     // A cycle acts on how things stood when it began, though the board changes as it goes.
     arrived = board.arrived
     waiting = board.waiting
     var canceled = waiting & board.doomed, ready = board.ready()
-    while canceled != 0 {
-      @cancel(edit board, block, pop_first(edit canceled), arrived)
+    spec began = board
+    spec latest = latest_cycle(waiting, slot_count)
+    prove every slot in 0..slot_count {
+      not has_bit(ready, slot) or is_ready(began.start, arrived, slot)
     }
 
-    spec in_flight = board.in_flight
+    while canceled != 0 {
+      invariant @is_consistent(board, block)
+        and board.start == began.start
+        and board.cycle == began.cycle
+      invariant is_within(canceled, board.waiting)
+        and is_within(canceled, began.doomed)
+        and is_within(ready, board.waiting)
+      invariant is_within(board.waiting, waiting) and is_within(arrived, board.arrived)
+      invariant board.waiting < waiting or (board == began and canceled == waiting & began.doomed)
+      invariant board.in_flight == began.in_flight and @is_due_by(board.in_flight, latest)
+
+      slot = pop_first(edit canceled)
+      proof doomed_slot_is_empty(began, slot)
+      @cancel(edit board, block, slot, arrived)
+    }
+
     var room: Int = timing.issue_width
     while ready != 0 and room > 0 {
-      invariant ready & ~waiting == 0
+      invariant @is_consistent(board, block)
+        and board.start == began.start
+        and board.cycle == began.cycle
+      invariant is_within(ready, board.waiting) and is_within(ready, began.ready())
+      invariant is_within(board.waiting, waiting) and is_within(arrived, board.arrived)
+      invariant @is_due_by(board.in_flight, latest + max_latency)
       invariant board.waiting < waiting
-        or (board.waiting == waiting and board.in_flight == in_flight)
+        or (board == began
+          and room > 0
+          and waiting & began.doomed == 0
+          and @is_due_by(board.in_flight, latest)
+          and every other in 0..slot_count {
+            has_bit(ready, other)
+              or not has_bit(began.ready(), other)
+              or awaits_store(block, arrived, other)
+          })
 
       slot = pop_first(edit ready)
+      proof earlier_stores_are_awaited(block, arrived, slot)
       if block.nodes[slot].earlier_stores & ~arrived != 0 { continue }
       @issue(edit board, block, slot, registers, memory, timing)
       room -= 1
@@ -91,7 +152,12 @@ pub inline fn Window.execute(
 
     // An idle block is stuck, unless a token is still to come.
     is_idle = board.waiting == waiting
-    if is_idle and board.in_flight == 0 { break }
+    if is_idle and board.in_flight == 0 {
+      proof idle_block_is_stuck(board, block)
+      break
+    }
+
+    proof progress_allows_time(board.waiting, waiting, slot_count)
     @advance(edit board, block, is_idle)
   }
 
@@ -107,12 +173,19 @@ pub inline fn Scoreboard.executed(self, block: WiredBlock) -> Mask {
   block.all & ~(@waiting | @doomed)
 }
 
-inline fn Scoreboard.deliver(edit self, slot: Slot, node: Node, cancels: Mask) {
+inline fn Scoreboard.deliver(edit self, block: WiredBlock, slot: Slot, cancels: Mask) {
+  proved require @start.block == block.source, slot < block.nodes.size, @knows_inputs()
+  proved require @expected(slot) != :missing, cancels == canceled_by(block, slot, @expected(slot))
+  claim @knows_inputs(), @arrived == old @arrived | bit(slot)
+
+  spec was = self
+  node = block.nodes[slot]
   @lacks_left &= ~node.to_left
   @lacks_right &= ~node.to_right
   @lacks_predicate &= ~node.to_predicate
   @doomed |= cancels
   @arrived |= bit(slot)
+  proof delivery_informs(self, was, block, slot)
 }
 
 // Sends an empty token for an instruction that won't execute. This takes a cycle, but no issue
@@ -124,8 +197,16 @@ inline fn Window.cancel(
   slot: Slot,
   arrived: Mask,
 ) {
+  proved require @is_consistent(board, block), has_bit(board.waiting, slot)
+  proved require board.expected(slot) == :empty, is_within(arrived, board.arrived)
+  claim @is_consistent(board, block), board.waiting < old board.waiting
+  claim board.waiting == old board.waiting & ~bit(slot),
+    board.arrived == old board.arrived | bit(slot)
+
   var causes: Mask = 0, senders = block.nodes[slot].senders & arrived
   while senders != 0 {
+    invariant is_within(senders, board.arrived) and board.are_causes(causes, slot)
+
     token = @tokens[pop_first(edit senders)]
     if has(token.cancels, slot) { causes |= token.causes }
   }
@@ -143,8 +224,22 @@ inline fn Window.issue(
   memory: [u8],
   timing: Timing,
 ) {
-  claim board.waiting == old board.waiting & ~bit(slot)
+  proved require @is_consistent(board, block), has_bit(board.waiting, slot)
+  proved require board.start.registers == registers, board.start.memory == memory
+  proved require is_ready(board.start, board.arrived, slot)
 
+  // A load issues only after every store with a lower number has sent its token.
+  proved require not awaits_store(block, board.arrived, slot)
+  claim board.waiting == old board.waiting & ~bit(slot)
+  claim board.waiting < old board.waiting
+  claim @is_consistent(board, block), board.has_sent_just(old board, slot)
+  claim every other in 0..slot_count { other == slot or @due[other] == (old @due)[other] }
+  claim if has_bit(board.in_flight, slot) { board.cycle < @due[slot] <= board.cycle + max_latency }
+
+  proof ready_slot_has_inputs(self, board, block, slot)
+  proof inputs_decide_signal(self, board, block, slot)
+  proof address_is_true(self, board, block, slot)
+  proof only_stores_are_queued(@stores, board.start, board.arrived, slot)
   board.waiting &= ~bit(slot)
   node = block.nodes[slot]
   left = @tokens[node.left].value
@@ -162,6 +257,9 @@ inline fn Window.issue(
   // Where an immediate stands for an operand, that operand reads as 0, so adding them gives it.
   address = left +% Int(node.immediate)
   operand = right +% Int(node.immediate)
+
+  spec queued = @stores
+  proof if node.opcode.kind == :load { load_gets_signal(self, board, block, slot, address) }
 
   // This is one match on the opcode, and not on its kind, so that it compiles to a single jump.
   (outcome, cycles): (Int?, Latency) = match node.opcode {
@@ -181,9 +279,26 @@ inline fn Window.issue(
     else => (alu.compute(node.opcode, left, operand), 1)
   }
 
+  prove board.expected(slot) == match outcome {
+    none => Signal.fault(bit(slot))
+    some(number) => if node.opcode.kind == :store {
+      :stored(address, number)
+    } else {
+      :value(number)
+    }
+  }
+
+  proof if outcome is some(number) and node.opcode.kind == :store {
+    store_is_queued(@stores, queued, board.start, board.arrived, slot, address, number)
+  }
+
+  prove has_true_stores(@stores, board.start, board.arrived | bit(slot))
+
   value = outcome else {
+    spec (window, was) = (self, board)
     board.faulted |= bit(slot)
     @tokens[slot].value = address
+    proof new_fault_spoils_nothing(self, board, window, was, block, slot)
     return @send_fault(edit board, block, slot, causes)
   }
 
@@ -192,6 +307,14 @@ inline fn Window.issue(
 
 // Passes on the left token, or the right one if the left is empty.
 inline fn Window.merge(edit self, edit board: Scoreboard, block: WiredBlock, slot: Slot) {
+  proved require @can_send(board, block, slot), @has_inputs(board, block, slot)
+  proved require block.nodes[slot].opcode == :merge
+  claim board.knows_inputs(), @has_true_tokens(board, block)
+  claim board.arrived == old board.arrived | bit(slot),
+    board.in_flight == old board.in_flight,
+    @due == old @due
+
+  proof merge_decides_signal(self, board, block, slot)
   node = block.nodes[slot]
   chosen = if has(board.empty, node.left) { node.right } else { node.left }
   causes =
@@ -233,11 +356,29 @@ inline fn Window.send_value(
   causes: Mask,
   cycles: Latency,
 ) {
+  proved require @can_send(board, block, slot),
+    board.are_causes(causes, slot),
+    not has_bit(board.faulted, slot)
+  proved require board.expected(slot) == :value(value)
+    or (board.expected(slot) is :stored(_, stored) and stored == value and cycles == 1)
+  claim board.knows_inputs(), @has_true_tokens(board, block)
+  claim if cycles == 1 {
+    board.arrived == old board.arrived | bit(slot)
+      and board.in_flight == old board.in_flight
+      and @due == old @due
+  } else {
+    board.arrived == old board.arrived
+      and board.in_flight == old board.in_flight | bit(slot)
+      and @due[slot] == board.cycle + cycles
+  }
+
+  claim every other in 0..slot_count { other == slot or @due[other] == (old @due)[other] }
+
   node = block.nodes[slot]
   cancels = node.to_predicate & (if value == 0 { block.if_true } else { block.if_false })
   @tokens[slot] = Token { value, causes, cancels }
   if cycles == 1 {
-    board.deliver(slot, node, cancels)
+    board.deliver(block, slot, cancels)
   } else {
     @due[slot] = board.cycle + cycles
     board.in_flight |= bit(slot)
@@ -252,11 +393,18 @@ inline fn Window.send_empty(
   slot: Slot,
   causes: Mask,
 ) {
+  proved require @can_send(board, block, slot),
+    board.are_causes(causes, slot),
+    board.expected(slot) == :empty
+  claim board.knows_inputs(),
+    @has_true_tokens(board, block),
+    board.arrived == old board.arrived | bit(slot)
+
   node = block.nodes[slot]
   cancels = node.to_predicate | ((node.to_left | node.to_right) & ~block.merges)
   @tokens[slot] = Token { ..@tokens[slot], causes, cancels }
   board.empty |= bit(slot)
-  board.deliver(slot, node, cancels)
+  board.deliver(block, slot, cancels)
 }
 
 // A fault cancels nothing, so it reaches every output that depends on it.
@@ -267,12 +415,29 @@ inline fn Window.send_fault(
   slot: Slot,
   causes: Mask,
 ) {
+  proved require @can_send(board, block, slot),
+    board.are_causes(causes, slot),
+    board.expected(slot) is :fault(_)
+  claim board.knows_inputs(),
+    @has_true_tokens(board, block),
+    board.arrived == old board.arrived | bit(slot)
+
   @tokens[slot] = Token { ..@tokens[slot], causes, cancels: 0 }
-  board.deliver(slot, block.nodes[slot], 0)
+  board.deliver(block, slot, 0)
 }
 
 // Moves on a cycle, or if the block is idle, to the cycle in which its next token arrives.
 inline fn Window.advance(self, edit board: Scoreboard, block: WiredBlock, is_idle: Bool) {
+  proved require @is_consistent(board, block), not is_idle or board.in_flight != 0
+  claim @is_consistent(board, block), is_within(board.in_flight, old board.in_flight)
+  claim if is_idle {
+    any slot in 0..slot_count {
+      has_bit(old board.in_flight, slot) and board.cycle == @due[slot]
+    }
+  } else {
+    board.cycle == old board.cycle + 1
+  }
+
   claim if is_idle { board.in_flight < old board.in_flight }
 
   awaited: Slot? = if is_idle { @next_to_arrive(board.in_flight) } else { none }
@@ -301,11 +466,15 @@ inline fn Window.next_to_arrive(self, in_flight: Mask) -> Slot {
 
 // Delivers the tokens whose latency is up.
 inline fn Window.land(self, edit board: Scoreboard, block: WiredBlock) {
+  proved require @is_consistent(board, block)
+  claim @is_consistent(board, block), is_within(board.in_flight, old board.in_flight)
   claim board.in_flight <= old board.in_flight
   claim every slot in 0..slot_count { not has(board.in_flight, slot) or @due[slot] > board.cycle }
 
   var rest = board.in_flight
   while rest != 0 {
+    invariant @is_consistent(board, block)
+    invariant is_within(rest, board.in_flight) and is_within(board.in_flight, old board.in_flight)
     invariant every other in 0..slot_count {
       not has(board.in_flight, other) or has(rest, other) or @due[other] > board.cycle
     }
@@ -313,6 +482,50 @@ inline fn Window.land(self, edit board: Scoreboard, block: WiredBlock) {
     slot = pop_first(edit rest)
     if @due[slot] > board.cycle { continue }
     board.in_flight &= ~bit(slot)
-    board.deliver(slot, block.nodes[slot], @tokens[slot].cancels)
+    board.deliver(block, slot, @tokens[slot].cancels)
+  }
+}
+
+// This is all that a block relies on in the window that it's given.
+pub spec fn Window.is_reusable(self) -> Bool { @tokens[no_sender] == Token {} }
+
+// Whether each slot that's marked as arrived has the token that it should, and the marks to match.
+pub spec fn Window.shows_signals(self, board: Scoreboard) -> Bool {
+  every slot in 0..slot_count {
+    signal = sent_by(board.start.signals(), slot)
+    has_arrived = has_bit(board.arrived, slot)
+    (not has_arrived or @tokens[slot].means(signal, board.faulted))
+      and has_bit(board.empty, slot) == (has_arrived and signal == :empty)
+      and (not has_bit(board.faulted, slot)
+        or (has_arrived and @tokens[slot].value == board.start.address(slot)))
+  }
+}
+
+pub spec fn Token.means(self, signal: Signal, faulted: Mask) -> Bool {
+  signal != :missing
+    and @causes & faulted == signal.origins()
+    and (signal is not :value(_) or signal == :value(@value))
+}
+
+// Whether a queue holds just those of the block's stores that have executed.
+pub spec fn has_true_stores(stores: StoreQueue, start: Start, arrived: Mask) -> Bool {
+  every order in 0..order_count {
+    if store_slot(start.block, order) is some(slot)
+        and has_bit(arrived, slot)
+        and sent_by(start.signals(), slot) is :stored(address, value) {
+      stores.get(order) is some(store)
+        and store.span.address == address
+        and store.span.width == width_of(start.block.instructions[slot].opcode)
+        and store.value == u64.wrap(value)
+    } else {
+      stores.get(order) is none
+    }
+  }
+}
+
+// Whether every store that's numbered below `order` is marked as arrived.
+pub spec fn stores_have_arrived(block: Block, arrived: Mask, order: Int) -> Bool {
+  every slot, instruction in block.instructions {
+    instruction.opcode.kind != :store or instruction.order >= order or has_bit(arrived, slot)
   }
 }

@@ -1,0 +1,234 @@
+// What holds between any two of a block's moves, and why sending a token preserves it.
+
+part of window
+
+spec fn Window.is_consistent(self, board: Scoreboard, block: WiredBlock) -> Bool {
+  board.start.block == block.source
+    and board.has_one_stage_each()
+    and board.knows_inputs()
+    and @has_true_tokens(board, block)
+    and has_true_stores(@stores, board.start, board.arrived)
+}
+
+spec fn Scoreboard.expected(self, slot: Int) -> Signal { sent_by(@start.signals(), slot) }
+
+spec fn Scoreboard.sent(self) -> Mask { @arrived | @in_flight }
+
+// An instruction is waiting, in flight or arrived, and a slot with no instruction is none of those.
+spec fn Scoreboard.has_one_stage_each(self) -> Bool {
+  every slot in 0..slot_count {
+    Int(has_bit(@waiting, slot)) + Int(has_bit(@in_flight, slot)) + Int(has_bit(@arrived, slot))
+        == Int(slot < @start.block.instructions.size)
+      and (has_bit(@arrived, slot) or not has_bit(@faulted, slot))
+  }
+}
+
+// The signals of the slots in a mask. The others' are missing.
+spec fn arrivals(start: Start, arrived: Mask) -> [Signal] {
+  opaque
+
+  claim every slot in 0..slot_count {
+    sent_by(result, slot)
+      == if has_bit(arrived, slot) { sent_by(start.signals(), slot) } else { :missing }
+  }
+
+  range_list(0, slot_count).map(slot => if has_bit(arrived, slot) {
+    sent_by(start.signals(), slot)
+  } else {
+    Signal.missing
+  })
+}
+
+// The masks about an instruction's inputs follow from the tokens that have arrived.
+spec fn Scoreboard.knows_inputs(self) -> Bool {
+  sent = arrivals(@start, @arrived)
+  every slot in 0..slot_count {
+    has_bit(@lacks_left, slot) == (received(@start.block, sent, :left(slot)) == :missing)
+      and has_bit(@lacks_right, slot) == (received(@start.block, sent, :right(slot)) == :missing)
+      and has_bit(@lacks_predicate, slot)
+        == (received(@start.block, sent, :predicate(slot)) == :missing)
+      and has_bit(@doomed, slot) == is_canceled(@start.block, sent, slot)
+  }
+}
+
+spec fn Window.has_true_tokens(self, board: Scoreboard, block: WiredBlock) -> Bool {
+  @is_reusable()
+    and every slot in 0..slot_count { is_true_token(@tokens[slot], board, block, slot) }
+}
+
+spec fn is_true_token(token: Token, board: Scoreboard, block: WiredBlock, slot: Slot) -> Bool {
+  signal = board.expected(slot)
+  is_sent = has_bit(board.arrived, slot) or has_bit(board.in_flight, slot)
+  has_bit(board.empty, slot) == (has_bit(board.arrived, slot) and signal == :empty)
+    and (not has_bit(board.in_flight, slot) or signal is :value(_))
+    and (not has_bit(board.faulted, slot) or token.value == board.start.address(slot))
+    and (not is_sent
+      or (token.means(signal, board.faulted)
+        and token.causes & ~board.sent() == 0
+        and token.cancels == canceled_by(block, slot, signal)))
+}
+
+spec fn canceled_by(block: WiredBlock, slot: Slot, signal: Signal) -> Mask {
+  node = block.nodes.get(slot) else return 0
+  match signal {
+    :value(value) | :stored(_, value) =>
+      node.to_predicate & (if value == 0 { block.if_true } else { block.if_false })
+    :empty => node.to_predicate | ((node.to_left | node.to_right) & ~block.merges)
+    :missing | :fault(_) => 0
+  }
+}
+
+// What sending any token needs. Its slot has stopped waiting, and may be marked as faulted.
+spec fn Window.can_send(self, board: Scoreboard, block: WiredBlock, slot: Slot) -> Bool {
+  board.start.block == block.source
+    and slot < block.nodes.size
+    and not has_bit(board.arrived, slot)
+    and not has_bit(board.in_flight, slot)
+    and board.knows_inputs()
+    and @has_true_tokens(board, block)
+}
+
+spec fn Scoreboard.are_causes(self, causes: Mask, slot: Slot) -> Bool {
+  causes & ~(@sent() | bit(slot)) == 0 and causes & @faulted == @expected(slot).origins()
+}
+
+// Whether one more token has arrived or set off, and it's this slot's.
+spec fn Scoreboard.has_sent_just(self, was: Scoreboard, slot: Slot) -> Bool {
+  (@arrived == was.arrived | bit(slot) and @in_flight == was.in_flight)
+    or (@arrived == was.arrived
+      and @in_flight == was.in_flight | bit(slot)
+      and @expected(slot) is :value(_))
+}
+
+spec fn is_within(part: Mask, whole: Mask) -> Bool {
+  every slot in 0..slot_count { has_bit(whole, slot) or not has_bit(part, slot) }
+}
+
+proof fn delivery_informs(board: Scoreboard, was: Scoreboard, block: WiredBlock, slot: Slot) {
+  require was.start.block == block.source,
+    slot < block.nodes.size,
+    was.knows_inputs(),
+    was.expected(slot) != :missing
+  require board.start == was.start, board.arrived == was.arrived | bit(slot)
+  require board.lacks_left == was.lacks_left & ~block.nodes[slot].to_left
+  require board.lacks_right == was.lacks_right & ~block.nodes[slot].to_right
+  require board.lacks_predicate == was.lacks_predicate & ~block.nodes[slot].to_predicate
+  require board.doomed == was.doomed | canceled_by(block, slot, was.expected(slot))
+  claim board.knows_inputs()
+
+  signals_suit_their_slots(board.start)
+  (source, signal, node) = (block.source, was.expected(slot), block.nodes[slot])
+  (before, now) = (arrivals(was.start, was.arrived), arrivals(was.start, board.arrived))
+  prove every target: Target {
+    received(source, now, target)
+      == if sender(source, target) == slot { signal } else { received(source, before, target) }
+  }
+
+  prove every target: Target {
+    sender(source, target) != slot
+      or received(source, before, target) == :missing
+      or received(source, before, target) == signal
+  }
+
+  prove every other in 0..slot_count {
+    has_bit(node.to_left, other) == (sender(source, :left(other)) == slot)
+      and has_bit(node.to_right, other) == (sender(source, :right(other)) == slot)
+      and has_bit(node.to_predicate, other) == (sender(source, :predicate(other)) == slot)
+  }
+
+  prove every other in 0..slot_count {
+    has_bit(board.doomed, other) == is_canceled(source, now, other)
+  } by {
+    signal_cancels(was.start, block, slot, other)
+  }
+}
+
+proof fn signal_cancels(start: Start, block: WiredBlock, slot: Slot, consumer: Slot) {
+  spec source = block.source
+  spec signal = sent_by(start.signals(), slot)
+  spec is_predicate = sender(source, :predicate(consumer)) == slot
+  spec is_operand =
+    sender(source, :left(consumer)) == slot or sender(source, :right(consumer)) == slot
+  spec cancels = if source.instructions.get(consumer) is some(instruction) {
+    (is_predicate and signal.goes_against(instruction.condition))
+      or (is_operand and signal == :empty and instruction.opcode != :merge)
+  } else {
+    false
+  }
+
+  require start.block == source, slot < block.nodes.size
+
+  claim has_bit(canceled_by(block, slot, signal), consumer) == cancels
+
+  signals_suit_their_slots(start)
+}
+
+proof fn doomed_slot_is_empty(board: Scoreboard, slot: Slot) {
+  require board.knows_inputs(), has_bit(board.doomed, slot)
+  claim board.expected(slot) == :empty
+
+  signals_are_settled(board.start, slot)
+  unfold board.start.reaction(board.start.signals(), slot)
+}
+
+spec fn awaits_store(block: WiredBlock, arrived: Mask, slot: Slot) -> Bool {
+  block.source.instructions.get(slot) is some(instruction)
+    and instruction.opcode.kind == :load
+    and not stores_have_arrived(block.source, arrived, instruction.order)
+}
+
+proof fn earlier_stores_are_awaited(block: WiredBlock, arrived: Mask, slot: Slot) {
+  require slot < block.nodes.size
+  claim (block.nodes[slot].earlier_stores & ~arrived != 0) == awaits_store(block, arrived, slot)
+
+  mask_has_a_slot(block.nodes[slot].earlier_stores & ~arrived)
+}
+
+proof fn idle_block_is_stuck(board: Scoreboard, block: WiredBlock) {
+  require board.start.block == block.source, board.has_one_stage_each(), board.knows_inputs()
+  require board.in_flight == 0, board.waiting & board.doomed == 0
+  require every slot in 0..slot_count {
+    not has_bit(board.arrived, slot) or board.expected(slot) != :missing
+  }
+
+  require every slot in 0..slot_count {
+    not has_bit(board.ready(), slot) or awaits_store(block, board.arrived, slot)
+  }
+
+  claim every slot in 0..slot_count {
+    has_bit(board.arrived, slot) or board.expected(slot) == :missing
+  }
+
+  sent = arrivals(board.start, board.arrived)
+  prove every slot in 0..slot_count {
+    has_bit(board.arrived, slot) or board.start.reaction(sent, slot) == :missing
+  } by {
+    unfold board.start.reaction(sent, slot)
+  }
+
+  nothing_more_comes(board.start, sent)
+}
+
+spec fn Window.is_due_by(self, in_flight: Mask, cycle: Int) -> Bool {
+  every slot in 0..slot_count { not has_bit(in_flight, slot) or 0 <= @due[slot] <= cycle }
+}
+
+// Each instruction that has stopped waiting may have taken the longest latency.
+spec fn latest_cycle(waiting: Mask, end: Int) -> Int {
+  claim 0 <= result <= max(end, 0) * max_latency
+
+  if end <= 0 {
+    0
+  } else {
+    latest_cycle(waiting, end - 1) + if has_bit(waiting, end - 1) { 0 } else { max_latency }
+  }
+}
+
+proof fn progress_allows_time(waiting: Mask, was: Mask, end: Int) {
+  require is_within(waiting, was), 0 <= end <= slot_count
+  claim latest_cycle(waiting, end) >= latest_cycle(was, end)
+  claim latest_cycle(waiting, end) >= latest_cycle(was, end) + max_latency
+    or every slot in 0..end { has_bit(waiting, slot) == has_bit(was, slot) }
+
+  if end > 0 { progress_allows_time(waiting, was, end - 1) }
+}
