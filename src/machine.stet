@@ -1,10 +1,18 @@
 // The state that programs see, and the one step that changes it: a whole block, or nothing.
 
+import ./dataflow { Start, sent_by, signals_suit_their_slots }
+import ./ending {
+  abort_of, after_commit, first_fault, first_fired, first_unaccounted, has_fired, is_complete,
+  is_fatal, is_only_exit, is_output, is_unaccounted, register_after, start_of,
+}
 import ./isa { Register, Slot, order_count, register_count, slot_count }
 import ./mask { Mask, first, has, pop_first }
+import ./soundness { has_sound_targets, sender }
 import ./timing { Timing }
-import ./window { Scoreboard, Window }
+import ./window { Scoreboard, Window, has_true_stores, queue_has_true_bytes }
 import ./wiring { WiredBlock }
+
+part proofs/machine
 
 pub data Machine {
   registers: [Int; register_count] = [0; register_count],
@@ -56,8 +64,13 @@ internal inline fn Machine.step(
   block_count: Size,
   timing: Timing,
 ) -> Step {
+  spec start = start_of(block.source, old self)
   proved require window.is_reusable()
   claim window.is_reusable()
+
+  // The block ends as ISA.md says, whatever the timing is and whatever the window held before.
+  claim result.abort == abort_of(start, block_count)
+  claim if result.abort is none { is_complete(start) and self == after_commit(start) }
 
   // A faulting or stuck block changes nothing, and any other has met `commit`'s requirements.
   claim if result.abort is none { Machine.commit called } else { identical(self, old self) }
@@ -72,6 +85,7 @@ internal inline fn Machine.step(
   match judge(block, board, window, block_count) {
     :abort(abort) => Step { abort, cycles, executed, wasted: size }
     :commit(next_block, useful) => {
+      proof only_complete_blocks_commit(block, board.start, block_count)
       @commit(block, board, window, next_block)
       Step {
         abort: none,
@@ -92,6 +106,13 @@ inline fn judge(
   window: Window,
   block_count: Size,
 ) -> Verdict {
+  proved require has_run(block, board, window)
+  claim match result {
+    :abort(abort) => abort_of(board.start, block_count) == abort
+    :commit(next_block, _) =>
+      abort_of(board.start, block_count) is none and next_block == ending.next_block(board.start)
+  }
+
   claim if result is :commit(_, _) {
     is_accounted_for(block, board) and one_exit_fired(block, board)
   }
@@ -102,15 +123,21 @@ inline fn judge(
       or (result is :abort(:faulted(:bad_jump(_, number))) and not (0 <= number < block_count))
   }
 
+  proof unfold abort_of(board.start, block_count)
+  proof masks_show_unaccounted(block, board, window)
   if first(block.outputs & ~board.arrived) is some(slot) {
     return :abort(:stuck(:unaccounted(slot)))
   }
 
   useful = causes_of(block.outputs, window)
+  proof masks_show_faults(block, board, window, useful)
   if first(useful & board.faulted) is some(slot) {
     return :abort(:faulted(fault_at(slot, block, window)))
   }
 
+  proof outputs_are_usable(block, board.start)
+  proof signals_suit_their_slots(board.start)
+  proof masks_show_exits(block, board, window)
   var fired = block.exits & ~board.empty
   if fired == 0 { return :abort(:stuck(:no_exit_fired)) }
   exit = pop_first(edit fired)
@@ -118,6 +145,8 @@ inline fn judge(
   if block.nodes[exit].opcode == :halt { return :commit(none, useful) }
 
   target = window.tokens[exit].value
+  prove has_bit(block.outputs, exit)
+  prove target == sent_by(board.start.signals(), exit).number()
   if 0 <= target < block_count {
     :commit(target, useful)
   } else {
@@ -126,8 +155,15 @@ inline fn judge(
 }
 
 inline fn causes_of(slots: Mask, window: Window) -> Mask {
+  claim has_causes_of(result, slots, window)
+
   var causes: Mask = 0, rest = slots
-  while rest != 0 { causes |= window.tokens[pop_first(edit rest)].causes }
+  while rest != 0 {
+    invariant rest & ~slots == 0 and has_causes_of(causes, slots & ~rest, window)
+
+    causes |= window.tokens[pop_first(edit rest)].causes
+  }
+
   causes
 }
 
@@ -147,6 +183,9 @@ inline fn Machine.commit(
   next_block: Size?,
 ) {
   proved require is_accounted_for(block, board), one_exit_fired(block, board)
+  proved require has_run(block, board, window), board.start == start_of(block.source, self)
+  proved require is_complete(board.start), next_block == ending.next_block(board.start)
+  claim self == after_commit(board.start)
   claim every register in 0..register_count {
     @registers[register]
       == (value_for(register, block, board, window) else (old @registers)[register])
@@ -156,6 +195,8 @@ inline fn Machine.commit(
     @memory[address] == window.stores.byte_before(order_count, old @memory, address)
   }
 
+  proof registers_get_their_tokens(block, board, window)
+  proof memory_gets_its_stores(block, board, window)
   var rest = block.writes
   while rest != 0 {
     invariant rest & ~block.writes == 0
