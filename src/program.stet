@@ -2,6 +2,7 @@
 
 import ./binary { Damaged }
 import ./checker { Flaw, check_block }
+import ./ending { abort_of, after_commit, is_complete, start_of }
 import ./isa { Block }
 import ./machine { Fault, Machine, Stuck }
 import ./soundness { is_acceptable }
@@ -84,9 +85,20 @@ pub fn Program.run(
   claim if result.committed == 0 { identical(machine, old machine) }
   claim (result.stop == :halted) == (machine.next_block is none)
 
+  // However it stops, the machine has just what its complete blocks committed.
+  claim after_blocks(@source(), old machine, result.committed) == machine
+
+  // It computes what ISA.md says, and stops where that says, whatever the timing is.
+  claim outcome(@source(), old machine, 0, max_blocks)
+    == Outcome { stop: result.stop, committed: result.committed, machine }
+
   var window = Window.new(), report = Report { stop: :halted }
   while machine.next_block is some(number) {
     decreases max(max_blocks, 0) - report.committed
+    invariant window.is_reusable()
+    invariant after_blocks(@source(), old machine, report.committed) == machine
+    invariant outcome(@source(), old machine, 0, max_blocks)
+      == outcome(@source(), machine, report.committed, max_blocks)
 
     block = @blocks.get(number) else return Report { ..report, stop: :bad_start }
     if report.committed >= max_blocks { return Report { ..report, stop: :block_limit } }
@@ -108,3 +120,31 @@ pub fn Program.run(
 
 // The blocks that the program was made from.
 pub spec fn Program.source(self) -> [Block] { @blocks.map(block => block.source) }
+
+// The machine once `count` blocks have committed. It's none unless each of them is complete.
+spec fn after_blocks(blocks: [Block], machine: Machine, count: Int) -> Machine? {
+  if count <= 0 { return machine }
+  before = after_blocks(blocks, machine, count - 1) else return none
+  number = before.next_block else return none
+  block = blocks.get(number) else return none
+  start = start_of(block, before)
+  if is_complete(start) { after_commit(start) } else { none }
+}
+
+spec data Outcome { stop: Stop, committed: Int, machine: Machine }
+
+// How a run ends, if it has committed some blocks already and may commit `limit` in all.
+spec fn outcome(blocks: [Block], machine: Machine, committed: Int, limit: Int) -> Outcome {
+  decreases max(limit - committed, 0)
+
+  number = machine.next_block else return Outcome { stop: :halted, committed, machine }
+  block = blocks.get(number) else return Outcome { stop: :bad_start, committed, machine }
+  if committed >= limit { return Outcome { stop: :block_limit, committed, machine } }
+
+  start = start_of(block, machine)
+  match abort_of(start, blocks.size) {
+    none => outcome(blocks, after_commit(start), committed + 1, limit)
+    some(:faulted(fault)) => Outcome { stop: :faulted(fault), committed, machine }
+    some(:stuck(stuck)) => Outcome { stop: :stuck(stuck), committed, machine }
+  }
+}
