@@ -2,6 +2,11 @@
 
 pub module
 
+// No bytes that a program loads, and no block that it runs, can crash or hang it.
+must not panic
+must terminate
+must be proved
+
 import ./src/assembler
 import ./src/binary
 import ./src/checker
@@ -32,6 +37,7 @@ pub type Stuck = machine.Stuck
 pub type Timing = timing.Timing
 pub type PerCycle = timing.PerCycle
 pub type Latency = timing.Latency
+pub const max_blocks_per_run: Int = program.max_blocks_per_run
 
 // Why they may be refused.
 pub type SyntaxError = assembler.SyntaxError

@@ -9,7 +9,7 @@ import ./isa { Register, Slot, order_count, register_count, slot_count }
 import ./mask { Mask, first, has, pop_first }
 import ./soundness { has_sound_targets, sender }
 import ./timing { Timing }
-import ./window { Scoreboard, Window, has_true_stores, queue_has_true_bytes }
+import ./window { Scoreboard, Window, has_true_stores, max_window_cycles, queue_has_true_bytes }
 import ./wiring { WiredBlock }
 
 part proofs/machine
@@ -53,6 +53,9 @@ pub Stuck is Shown {
   }
 }
 
+// No block takes longer than it would to fetch, run and commit a full one at the slowest timing.
+pub const max_block_cycles = slot_count + max_window_cycles + Int(u16.max_value())
+
 // What became of one block, and what it cost.
 pub data Step { abort: Abort?, cycles: Int, executed: Int, wasted: Int }
 
@@ -71,6 +74,8 @@ internal inline fn Machine.step(
   // The block ends as ISA.md says, whatever the timing is and whatever the window held before.
   claim result.abort == abort_of(start, block_count)
   claim if result.abort is none { is_complete(start) and self == after_commit(start) }
+  claim 0 <= result.cycles <= max_block_cycles
+  claim 0 <= result.executed <= slot_count and -slot_count <= result.wasted <= slot_count
 
   // A faulting or stuck block changes nothing, and any other has met `commit`'s requirements.
   claim if result.abort is none { Machine.commit called } else { identical(self, old self) }
@@ -124,6 +129,7 @@ inline fn judge(
   }
 
   proof unfold abort_of(board.start, block_count)
+  proof signals_suit_their_slots(board.start)
   proof masks_show_unaccounted(block, board, window)
   if first(block.outputs & ~board.arrived) is some(slot) {
     return :abort(:stuck(:unaccounted(slot)))
@@ -136,7 +142,6 @@ inline fn judge(
   }
 
   proof outputs_are_usable(block, board.start)
-  proof signals_suit_their_slots(board.start)
   proof masks_show_exits(block, board, window)
   var fired = block.exits & ~board.empty
   if fired == 0 { return :abort(:stuck(:no_exit_fired)) }
@@ -168,6 +173,8 @@ inline fn causes_of(slots: Mask, window: Window) -> Mask {
 }
 
 fn fault_at(slot: Slot, block: WiredBlock, window: Window) -> Fault {
+  proved require slot < block.nodes.size
+
   if block.nodes[slot].opcode.kind == :arithmetic {
     :division_by_zero(slot)
   } else {

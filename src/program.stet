@@ -3,12 +3,15 @@
 import ./binary { Damaged }
 import ./checker { Flaw, check_block }
 import ./ending { abort_of, after_commit, is_complete, start_of }
-import ./isa { Block }
-import ./machine { Fault, Machine, Stuck }
+import ./isa { Block, slot_count }
+import ./machine { Fault, Machine, Stuck, max_block_cycles }
 import ./soundness { is_acceptable }
 import ./timing { Timing }
 import ./window { Window }
 import ./wiring { WiredBlock, wire }
+
+// This is over two trillion. With any more, a report's count of cycles might not fit in an Int.
+pub const max_blocks_per_run = Int.max_value() / max_block_cycles
 
 // Blocks that have passed the checker. A block's number is its position.
 pub type Program { blocks: List<WiredBlock> }
@@ -72,7 +75,8 @@ pub fn Program.load(image: [u8]) -> Program fails Damaged | Invalid {
 }
 
 // Runs from the machine's next block until it halts, a block faults or gets stuck, or `max_blocks`
-// have committed. Another call carries on from there, and tries a failed block again.
+// have committed. Another call carries on from there, and tries a failed block again. A
+// `max_blocks` above `max_blocks_per_run` counts as that.
 pub fn Program.run(
   self,
   edit machine: Machine,
@@ -89,19 +93,25 @@ pub fn Program.run(
   claim after_blocks(@source(), old machine, result.committed) == machine
 
   // It computes what ISA.md says, and stops where that says, whatever the timing is.
-  claim outcome(@source(), old machine, 0, max_blocks)
+  claim outcome(@source(), old machine, 0, min(max_blocks, max_blocks_per_run))
     == Outcome { stop: result.stop, committed: result.committed, machine }
 
+  limit = min(max_blocks, max_blocks_per_run)
   var window = Window.new(), report = Report { stop: :halted }
   while machine.next_block is some(number) {
     decreases max(max_blocks, 0) - report.committed
+    invariant 0 <= report.committed <= max(limit, 0)
+    invariant 0 <= report.cycles <= report.committed * max_block_cycles
+    invariant 0 <= report.fetched <= report.committed * slot_count
+    invariant 0 <= report.executed <= report.committed * slot_count
+    invariant -report.committed * slot_count <= report.wasted <= report.committed * slot_count
     invariant window.is_reusable()
     invariant after_blocks(@source(), old machine, report.committed) == machine
-    invariant outcome(@source(), old machine, 0, max_blocks)
-      == outcome(@source(), machine, report.committed, max_blocks)
+    invariant outcome(@source(), old machine, 0, limit)
+      == outcome(@source(), machine, report.committed, limit)
 
     block = @blocks.get(number) else return Report { ..report, stop: :bad_start }
-    if report.committed >= max_blocks { return Report { ..report, stop: :block_limit } }
+    if report.committed >= limit { return Report { ..report, stop: :block_limit } }
 
     step = machine.step(edit window, block, @blocks.size, timing)
     report.cycles += step.cycles

@@ -68,6 +68,7 @@ pub inline fn StoreQueue.load(self, memory: [u8], order: Order, span: Span) -> u
 
 // Makes the stores, in the order of their numbers.
 pub inline fn StoreQueue.commit(self, edit memory: [u8]) {
+  proved require @fits_in(memory.size)
   claim every address in 0..memory.size {
     memory[address] == @byte_before(order_count, old memory, address)
   }
@@ -173,6 +174,13 @@ inline fn write_span(edit memory: [u8], span: Span, value: u64) {
 // The store that's held under a number.
 pub spec fn StoreQueue.get(self, order: Order) -> Store? {
   if has_bit32(@held, order) { @stores[order] } else { none }
+}
+
+pub spec fn StoreQueue.fits_in(self, memory_size: Int) -> Bool {
+  every order in 0..order_count {
+    not has_bit32(@held, order)
+      or @stores[order].span.address + @stores[order].span.width <= memory_size
+  }
 }
 
 // What a byte of memory would be if the stores numbered below `order` were made, one after another.

@@ -15,6 +15,9 @@ import ./wiring { Node, Sender, WiredBlock, no_sender }
 
 part proofs/issue, proofs/window
 
+// At worst, each instruction takes the longest latency, and none overlap.
+pub const max_window_cycles = slot_count * max_latency
+
 // What an instruction has sent. Its consumers read it from here, so it's never copied.
 pub data Token {
   // For a jump this is the next block, and for an access that faulted, its address.
@@ -80,7 +83,7 @@ pub inline fn Window.execute(
       or sent_by(result.start.signals(), slot) == :missing
   }
 
-  claim 0 <= result.cycle <= slot_count * max_latency
+  claim 0 <= result.cycle <= max_window_cycles
 
   @stores.clear()
   var board = Scoreboard {
@@ -226,6 +229,7 @@ inline fn Window.issue(
 ) {
   proved require @is_consistent(board, block), has_bit(board.waiting, slot)
   proved require board.start.registers == registers, board.start.memory == memory
+  proved require board.cycle <= max_window_cycles
   proved require is_ready(board.start, board.arrived, slot)
 
   // A load issues only after every store with a lower number has sent its token.
@@ -308,7 +312,7 @@ inline fn Window.issue(
 // Passes on the left token, or the right one if the left is empty.
 inline fn Window.merge(edit self, edit board: Scoreboard, block: WiredBlock, slot: Slot) {
   proved require @can_send(board, block, slot), @has_inputs(board, block, slot)
-  proved require block.nodes[slot].opcode == :merge
+  proved require block.nodes[slot].opcode == :merge, board.cycle <= max_window_cycles
   claim board.knows_inputs(), @has_true_tokens(board, block)
   claim board.arrived == old board.arrived | bit(slot),
     board.in_flight == old board.in_flight,
@@ -356,6 +360,7 @@ inline fn Window.send_value(
   causes: Mask,
   cycles: Latency,
 ) {
+  proved require board.cycle <= max_window_cycles
   proved require @can_send(board, block, slot),
     board.are_causes(causes, slot),
     not has_bit(board.faulted, slot)
@@ -428,6 +433,7 @@ inline fn Window.send_fault(
 
 // Moves on a cycle, or if the block is idle, to the cycle in which its next token arrives.
 inline fn Window.advance(self, edit board: Scoreboard, block: WiredBlock, is_idle: Bool) {
+  proved require board.cycle <= max_window_cycles
   proved require @is_consistent(board, block), not is_idle or board.in_flight != 0
   claim @is_consistent(board, block), is_within(board.in_flight, old board.in_flight)
   claim if is_idle {

@@ -121,10 +121,12 @@ proof fn memory_gets_its_stores(block: WiredBlock, board: Scoreboard, window: Wi
 
   require has_run(block, board, window), is_accounted_for(block, board)
 
+  claim window.stores.fits_in(start.memory.size)
   claim every address: Int {
     window.stores.byte_before(order_count, start.memory, address)
       == start.byte_before(start.signals(), order_count, address)
   }
 
+  signals_suit_their_slots(start)
   queue_has_true_bytes(window.stores, start, board.arrived, order_count)
 }
