@@ -53,7 +53,7 @@ pub Stuck is Shown {
   }
 }
 
-// No block takes longer than it would to fetch, run and commit a full one at the slowest timing.
+// No block takes longer than this to fetch, run and commit, even at the slowest timing.
 pub const max_block_cycles = slot_count + max_window_cycles + Int(u16.max_value())
 
 // What became of one block, and what it cost.

@@ -10,7 +10,7 @@ import ./timing { Timing }
 import ./window { Window }
 import ./wiring { WiredBlock, wire }
 
-// This is over two trillion. With any more, a report's count of cycles might not fit in an Int.
+// This is over a trillion. With any more, a report's count of cycles might not fit in an Int.
 pub const max_blocks_per_run = Int.max_value() / max_block_cycles
 
 // Blocks that have passed the checker. A block's number is its position.

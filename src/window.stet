@@ -15,8 +15,12 @@ import ./wiring { Node, Sender, WiredBlock, no_sender }
 
 part proofs/issue, proofs/window
 
-// At worst, each instruction takes the longest latency, and none overlap.
-pub const max_window_cycles = slot_count * max_latency
+// Each pass of `execute` starts an instruction or lands a token, so it's proved never to need more.
+// Its loop counts them so that importers can see that it ends, without proving any claim.
+const max_passes = 2 * slot_count
+
+// A pass waits for no longer than the longest latency.
+pub const max_window_cycles = max_passes * max_latency
 
 // What an instruction has sent. Its consumers read it from here, so it's never copied.
 pub data Token {
@@ -30,6 +34,7 @@ pub data Token {
 
 // How far each of a block's instructions has got.
 pub data Scoreboard {
+  // The block and the state that it began with, which say what each token should be.
   start: ProofOnly<Start>,
   // It has neither issued nor been canceled.
   waiting: Mask,
@@ -94,33 +99,28 @@ pub inline fn Window.execute(
     lacks_predicate: block.if_true | block.if_false,
   }
 
-  while block.outputs & ~board.arrived != 0 {
-    decreases (board.waiting, board.in_flight)
+  for pass in 0..max_passes {
     invariant board.start == Start { block: block.source, registers, memory }
-    invariant @is_consistent(board, block)
-    invariant 0 <= board.cycle <= latest_cycle(board.waiting, slot_count)
-    invariant @is_due_by(board.in_flight, latest_cycle(board.waiting, slot_count))
+    invariant @is_consistent(board, block) and board.moves_left(slot_count) <= max_passes - pass
+    invariant 0 <= board.cycle <= pass * max_latency
+    invariant @is_due_by(board.in_flight, pass * max_latency)
+
+    if block.outputs & ~board.arrived == 0 { break }
 
     // A cycle acts on how things stood when it began, though the board changes as it goes.
     arrived = board.arrived
     waiting = board.waiting
     var canceled = waiting & board.doomed, ready = board.ready()
     spec began = board
-    spec latest = latest_cycle(waiting, slot_count)
     prove every slot in 0..slot_count {
       not has_bit(ready, slot) or is_ready(began.start, arrived, slot)
     }
 
     while canceled != 0 {
-      invariant @is_consistent(board, block)
-        and board.start == began.start
-        and board.cycle == began.cycle
-      invariant is_within(canceled, board.waiting)
-        and is_within(canceled, began.doomed)
-        and is_within(ready, board.waiting)
-      invariant is_within(board.waiting, waiting) and is_within(arrived, board.arrived)
+      invariant @is_consistent(board, block) and board.is_partway_from(began, ready)
+      invariant @is_due_by(board.in_flight, pass * max_latency)
+      invariant is_within(canceled, board.waiting) and is_within(canceled, began.doomed)
       invariant board.waiting < waiting or (board == began and canceled == waiting & began.doomed)
-      invariant board.in_flight == began.in_flight and @is_due_by(board.in_flight, latest)
 
       slot = pop_first(edit canceled)
       proof doomed_slot_is_empty(began, slot)
@@ -129,22 +129,10 @@ pub inline fn Window.execute(
 
     var room: Int = timing.issue_width
     while ready != 0 and room > 0 {
-      invariant @is_consistent(board, block)
-        and board.start == began.start
-        and board.cycle == began.cycle
-      invariant is_within(ready, board.waiting) and is_within(ready, began.ready())
-      invariant is_within(board.waiting, waiting) and is_within(arrived, board.arrived)
-      invariant @is_due_by(board.in_flight, latest + max_latency)
+      invariant @is_consistent(board, block) and board.is_partway_from(began, ready)
+      invariant @is_due_by(board.in_flight, (pass + 1) * max_latency)
       invariant board.waiting < waiting
-        or (board == began
-          and room > 0
-          and waiting & began.doomed == 0
-          and @is_due_by(board.in_flight, latest)
-          and every other in 0..slot_count {
-            has_bit(ready, other)
-              or not has_bit(began.ready(), other)
-              or awaits_store(block, arrived, other)
-          })
+        or (board == began and room > 0 and began.can_only_move(ready, block))
 
       slot = pop_first(edit ready)
       proof earlier_stores_are_awaited(block, arrived, slot)
@@ -160,8 +148,8 @@ pub inline fn Window.execute(
       break
     }
 
-    proof progress_allows_time(board.waiting, waiting, slot_count)
     @advance(edit board, block, is_idle)
+    proof progress_uses_a_move(board, began)
   }
 
   board
@@ -445,6 +433,7 @@ inline fn Window.advance(self, edit board: Scoreboard, block: WiredBlock, is_idl
   }
 
   claim if is_idle { board.in_flight < old board.in_flight }
+  claim is_within(old board.arrived, board.arrived)
 
   awaited: Slot? = if is_idle { @next_to_arrive(board.in_flight) } else { none }
   board.cycle = if awaited is some(slot) { @due[slot] } else { board.cycle + 1 }

@@ -56,6 +56,6 @@ test "a compiler can build a block directly, and test whether it fits" {
 
 test "the longest run of the slowest blocks can be counted" {
   slowest_block = 64 + 64 * 65_535 + 65_535
-  expect blockproc.max_blocks_per_run > 2_000_000_000_000
+  expect blockproc.max_blocks_per_run > 1_000_000_000_000
   expect blockproc.max_blocks_per_run.checked_mul(slowest_block) is not none
 }

@@ -186,13 +186,9 @@ proof fn earlier_stores_are_awaited(block: WiredBlock, arrived: Mask, slot: Slot
 
 proof fn idle_block_is_stuck(board: Scoreboard, block: WiredBlock) {
   require board.start.block == block.source, board.has_one_stage_each(), board.knows_inputs()
-  require board.in_flight == 0, board.waiting & board.doomed == 0
+  require board.in_flight == 0, board.can_only_move(0, block)
   require every slot in 0..slot_count {
     not has_bit(board.arrived, slot) or board.expected(slot) != :missing
-  }
-
-  require every slot in 0..slot_count {
-    not has_bit(board.ready(), slot) or awaits_store(block, board.arrived, slot)
   }
 
   claim every slot in 0..slot_count {
@@ -203,32 +199,88 @@ proof fn idle_block_is_stuck(board: Scoreboard, block: WiredBlock) {
   prove every slot in 0..slot_count {
     has_bit(board.arrived, slot) or board.start.reaction(sent, slot) == :missing
   } by {
-    unfold board.start.reaction(sent, slot)
+    if not has_bit(board.arrived, slot) { held_up_slot_sends_nothing(board, block, slot) }
   }
 
   nothing_more_comes(board.start, sent)
+}
+
+proof fn held_up_slot_sends_nothing(board: Scoreboard, block: WiredBlock, slot: Slot) {
+  spec sent = arrivals(board.start, board.arrived)
+
+  require board.start.block == block.source, board.has_one_stage_each(), board.knows_inputs()
+  require board.in_flight == 0, board.can_only_move(0, block), not has_bit(board.arrived, slot)
+
+  claim board.start.reaction(sent, slot) == :missing
+
+  if block.source.instructions.get(slot) is some(instruction) {
+    prove has_bit(board.waiting, slot) and not has_bit(board.doomed, slot)
+    prove not is_canceled(block.source, sent, slot)
+    if awaits_store(block, board.arrived, slot) {
+      prove not stores_are_settled(block.source, sent, instruction.order)
+    } else {
+      prove has_bit(board.lacks_left, slot)
+        or has_bit(board.lacks_right, slot)
+        or has_bit(board.lacks_predicate, slot)
+    }
+
+    unfold board.start.reaction(sent, slot)
+  }
 }
 
 spec fn Window.is_due_by(self, in_flight: Mask, cycle: Int) -> Bool {
   every slot in 0..slot_count { not has_bit(in_flight, slot) or 0 <= @due[slot] <= cycle }
 }
 
-// Each instruction that has stopped waiting may have taken the longest latency.
-spec fn latest_cycle(waiting: Mask, end: Int) -> Int {
-  claim 0 <= result <= max(end, 0) * max_latency
+// What holds partway through a cycle, while the slots in `ready` are still to be tried.
+spec fn Scoreboard.is_partway_from(self, began: Scoreboard, ready: Mask) -> Bool {
+  @start == began.start
+    and @cycle == began.cycle
+    and is_within(@waiting, began.waiting)
+    and is_within(began.arrived, @arrived)
+    and is_within(ready, @waiting)
+    and is_within(ready, began.ready())
+}
 
-  if end <= 0 {
-    0
-  } else {
-    latest_cycle(waiting, end - 1) + if has_bit(waiting, end - 1) { 0 } else { max_latency }
+// Nothing can be canceled, and no slot can issue, unless it's one that hasn't been tried.
+spec fn Scoreboard.can_only_move(self, untried: Mask, block: WiredBlock) -> Bool {
+  @waiting & @doomed == 0 and every slot in 0..slot_count {
+    has_bit(untried, slot) or not has_bit(@ready(), slot) or awaits_store(block, @arrived, slot)
   }
 }
 
-proof fn progress_allows_time(waiting: Mask, was: Mask, end: Int) {
-  require is_within(waiting, was), 0 <= end <= slot_count
-  claim latest_cycle(waiting, end) >= latest_cycle(was, end)
-  claim latest_cycle(waiting, end) >= latest_cycle(was, end) + max_latency
-    or every slot in 0..end { has_bit(waiting, slot) == has_bit(was, slot) }
+// Of the slots below `end`, one that's waiting has to start and to land, and one in flight to land.
+spec fn Scoreboard.moves_left(self, end: Int) -> Int {
+  claim 0 <= result <= 2 * max(end, 0)
+  claim result > 0 or every slot in 0..end {
+    not has_bit(@waiting, slot) and not has_bit(@in_flight, slot)
+  }
 
-  if end > 0 { progress_allows_time(waiting, was, end - 1) }
+  if end <= 0 { return 0 }
+  @moves_left(end - 1)
+    + if has_bit(@waiting, end - 1) { 2 } else { Int(has_bit(@in_flight, end - 1)) }
+}
+
+proof fn progress_uses_a_move(board: Scoreboard, was: Scoreboard) {
+  require board.start == was.start, board.has_one_stage_each(), was.has_one_stage_each()
+  require is_within(board.waiting, was.waiting), is_within(was.arrived, board.arrived)
+  require board.waiting != was.waiting or board.in_flight != was.in_flight
+  claim board.moves_left(slot_count) < was.moves_left(slot_count)
+
+  no_move_is_undone(board, was, slot_count)
+  mask_has_a_slot(board.waiting ^ was.waiting)
+  mask_has_a_slot(board.in_flight ^ was.in_flight)
+}
+
+proof fn no_move_is_undone(board: Scoreboard, was: Scoreboard, end: Int) {
+  require board.start == was.start, board.has_one_stage_each(), was.has_one_stage_each()
+  require is_within(board.waiting, was.waiting), is_within(was.arrived, board.arrived)
+  require 0 <= end <= slot_count
+  claim board.moves_left(end) <= was.moves_left(end)
+  claim board.moves_left(end) < was.moves_left(end) or every slot in 0..end {
+    has_bit(board.waiting, slot) == has_bit(was.waiting, slot)
+      and has_bit(board.in_flight, slot) == has_bit(was.in_flight, slot)
+  }
+
+  if end > 0 { no_move_is_undone(board, was, end - 1) }
 }
