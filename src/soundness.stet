@@ -73,9 +73,21 @@ pub spec fn expects(block: Block, target: Target) -> Bool {
   match target {
     :nowhere => false
     :register(register) => has_bit(block.writes, register)
-    :predicate(slot) => slot < code.size and code[slot].takes_predicate()
-    :left(slot) => slot < code.size and code[slot].takes_left()
-    :right(slot) => slot < code.size and code[slot].takes_right()
+    :predicate(slot) => slot < code.size and code[slot].condition != :always
+    :left(slot) => slot < code.size and operand_count(code[slot]) >= 1
+    :right(slot) => slot < code.size and operand_count(code[slot]) == 2
+  }
+}
+
+// The operands that have to be sent, which leaves out one that an immediate replaces.
+spec fn operand_count(instruction: Instruction) -> Int {
+  replaced = Int(instruction.immediate is not none)
+  match instruction.opcode {
+    :constant | :read | :halt => 0
+    :jump => 1 - replaced
+    :move | :load8 | :load16 | :load32 | :load64 => 1
+    :merge | :store8 | :store16 | :store32 | :store64 => 2
+    else => 2 - replaced
   }
 }
 
