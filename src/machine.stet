@@ -6,7 +6,7 @@ import ./ending {
   is_fatal, is_only_exit, is_output, is_unaccounted, register_after, start_of,
 }
 import ./isa { Register, Slot, order_count, register_count, slot_count }
-import ./mask { Mask, first, has, pop_first }
+import ./mask { Mask, first, has, low_mask_has_few_slots, pop_first }
 import ./soundness { has_sound_targets, sender }
 import ./timing { Timing }
 import ./window { Scoreboard, Window, has_true_stores, max_window_cycles, queue_has_true_bytes }
@@ -75,7 +75,7 @@ internal inline fn Machine.step(
   claim result.abort == abort_of(start, block_count)
   claim if result.abort is none { is_complete(start) and self == after_commit(start) }
   claim 0 <= result.cycles <= max_block_cycles
-  claim 0 <= result.executed <= slot_count and -slot_count <= result.wasted <= slot_count
+  claim 0 <= result.executed <= block.nodes.size and 0 <= result.wasted <= block.nodes.size
 
   // A faulting or stuck block changes nothing, and any other has met `commit`'s requirements.
   claim if result.abort is none { Machine.commit called } else { identical(self, old self) }
@@ -87,9 +87,11 @@ internal inline fn Machine.step(
   board = window.execute(block, @registers, @memory, timing)
   cycles = size.ceil_div(timing.fetch_width) + board.cycle
   executed = board.executed(block).count_ones()
+  proof low_mask_has_few_slots(board.executed(block), size)
   match judge(block, board, window, block_count) {
     :abort(abort) => Step { abort, cycles, executed, wasted: size }
     :commit(next_block, useful) => {
+      proof low_mask_has_few_slots(useful, size)
       proof only_complete_blocks_commit(block, board.start, block_count)
       @commit(block, board, window, next_block)
       Step {
@@ -121,6 +123,8 @@ inline fn judge(
   claim if result is :commit(_, _) {
     is_accounted_for(block, board) and one_exit_fired(block, board)
   }
+
+  claim if result is :commit(_, useful) { has_causes_of(useful, block.outputs, window) }
 
   // A block isn't refused without cause.
   claim if is_accounted_for(block, board) and one_exit_fired(block, board) and board.faulted == 0 {

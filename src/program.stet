@@ -88,6 +88,7 @@ pub fn Program.run(
   claim if result.stop is :faulted(_) | :stuck(_) { result.committed < max_blocks }
   claim if result.committed == 0 { identical(machine, old machine) }
   claim (result.stop == :halted) == (machine.next_block is none)
+  claim 0 <= result.executed <= result.fetched and 0 <= result.wasted <= result.fetched
 
   // However it stops, the machine has just what its complete blocks committed.
   claim after_blocks(@source(), old machine, result.committed) == machine
@@ -103,8 +104,7 @@ pub fn Program.run(
     invariant 0 <= report.committed <= max(limit, 0)
     invariant 0 <= report.cycles <= report.committed * max_block_cycles
     invariant 0 <= report.fetched <= report.committed * slot_count
-    invariant 0 <= report.executed <= report.committed * slot_count
-    invariant -report.committed * slot_count <= report.wasted <= report.committed * slot_count
+    invariant 0 <= report.executed <= report.fetched and 0 <= report.wasted <= report.fetched
     invariant window.is_reusable()
     invariant after_blocks(@source(), old machine, report.committed) == machine
     invariant outcome(@source(), old machine, 0, limit)

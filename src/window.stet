@@ -7,7 +7,7 @@ import ./dataflow {
   signals_are_settled, signals_suit_their_slots, width_of, word_has_bytes,
 }
 import ./isa { Block, Slot, Target, order_count, register_count, slot_count }
-import ./mask { Mask, bit, has, mask_has_a_slot, pop_first }
+import ./mask { Mask, bit, has, is_below, mask_has_a_slot, pop_first }
 import ./soundness { expects, is_sound, sender, store_slot }
 import ./store_queue { Span, Store, StoreQueue, Width }
 import ./timing { Latency, Timing, max_latency }
@@ -86,6 +86,10 @@ pub inline fn Window.execute(
     has_bit(result.arrived, slot)
       or not has_bit(block.outputs, slot)
       or sent_by(result.start.signals(), slot) == :missing
+  }
+
+  claim every slot in 0..slot_count {
+    not has_bit(result.arrived, slot) or is_below(@tokens[slot].causes, block.nodes.size)
   }
 
   claim 0 <= result.cycle <= max_window_cycles
