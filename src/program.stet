@@ -70,6 +70,9 @@ pub fn Program.new(blocks: [Block]) -> Program fails Invalid {
 // Reads blocks from the binary format, and checks them.
 pub fn Program.load(image: [u8]) -> Program fails Damaged | Invalid {
   claim if succeeds { result.source() == binary.decode(image) }
+  claim if binary.decode(image) returns blocks {
+    succeeds == every block in blocks { is_acceptable(block, blocks.size) }
+  }
 
   Program.new(binary.decode(image))
 }
