@@ -59,8 +59,6 @@ pub fn slots_where(instructions: Instructions, passes: pure fn(Instruction) -> B
 
 pub proof fn mask_has_a_slot(mask: Mask) {
   claim (mask != 0) == any slot in 0..slot_count { has_bit(mask, slot) }
-
-  prove if first(mask) is some(slot) { has_bit(mask, slot) }
 }
 
 pub spec fn is_below(mask: Mask, end: Int) -> Bool {
@@ -70,10 +68,4 @@ pub spec fn is_below(mask: Mask, end: Int) -> Bool {
 pub proof fn low_mask_has_few_slots(mask: Mask, end: Int) {
   require 0 <= end <= slot_count, is_below(mask, end)
   claim mask.count_ones() <= end
-
-  if end < slot_count {
-    mask_has_a_slot(mask >> end)
-    prove mask >> end == 0
-    prove mask >> end != 0 or mask.count_ones() <= end by bits
-  }
 }

@@ -288,8 +288,6 @@ inline fn Window.issue(
     store_is_queued(@stores, queued, board.start, board.arrived, slot, address, number)
   }
 
-  prove has_true_stores(@stores, board.start, board.arrived | bit(slot))
-
   value = outcome else {
     spec (window, was) = (self, board)
     board.faulted |= bit(slot)

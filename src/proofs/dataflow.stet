@@ -6,13 +6,14 @@ part of dataflow
 pub proof fn signals_are_settled(start: Start, slot: Slot) {
   claim sent_by(start.signals(), slot) == start.reaction(start.signals(), slot)
 
+  // A 65th round can't send a 65th token, so it changes nothing.
   rounds_make_progress(start, slot_count)
-  unfold start.signals()
   round_reacts(start, slot_count)
 }
 
 pub proof fn signals_suit_their_slots(start: Start) {
   claim every slot in 0..slot_count { start.may_send(slot, sent_by(start.signals(), slot)) } by {
+    // Each signal is a reaction, and every reaction suits its slot.
     signals_are_settled(start, slot)
   }
 }
@@ -34,7 +35,6 @@ pub proof fn nothing_more_comes(start: Start, sent: [Signal]) {
   }
 
   rounds_stay_within(start, sent, slot_count)
-  unfold start.signals()
 }
 
 // A word is the one that a load should get if it has the right bytes.
@@ -51,21 +51,6 @@ pub proof fn word_has_bytes(
   }
 
   claim word == start.word_before(sent, order, address, width)
-
-  unfold start.word_before(sent, order, address, width)
-  word_is_its_bytes(word)
-}
-
-proof fn word_is_its_bytes(word: u64) {
-  claim word
-    == u64(byte_of(word, 0))
-      | u64(byte_of(word, 1)) << 8
-      | u64(byte_of(word, 2)) << 16
-      | u64(byte_of(word, 3)) << 24
-      | u64(byte_of(word, 4)) << 32
-      | u64(byte_of(word, 5)) << 40
-      | u64(byte_of(word, 6)) << 48
-      | u64(byte_of(word, 7)) << 56
 }
 
 // Whether `later` has every token that `earlier` has.
@@ -106,8 +91,6 @@ proof fn word_is_final(
   claim start.word_before(earlier, order, address, width)
     == start.word_before(later, order, address, width)
 
-  unfold start.word_before(earlier, order, address, width)
-  unfold start.word_before(later, order, address, width)
   prove every at in 0..8 {
     start.byte_before(earlier, order, address + at) == start.byte_before(later, order, address + at)
   } by {
@@ -135,8 +118,6 @@ proof fn rounds_grow(start: Start, count: Int) {
 
   if count > 0 {
     rounds_grow(start, count - 1)
-    round_reacts(start, count - 1)
-    round_reacts(start, count)
     (earlier, later) = (start.after_rounds(count - 1), start.after_rounds(count))
     prove every slot in 0..slot_count {
       start.reaction(earlier, slot) == :missing
@@ -155,11 +136,7 @@ proof fn rounds_make_progress(start: Start, count: Int) {
 
   rounds_grow(start, count)
   more_are_sent(start.after_rounds(count), start.after_rounds(count + 1), slot_count)
-  if count > 0 {
-    rounds_make_progress(start, count - 1)
-    round_reacts(start, count - 1)
-    round_reacts(start, count)
-  }
+  if count > 0 { rounds_make_progress(start, count - 1) }
 }
 
 spec fn count_sent(sent: [Signal], end: Int) -> Int {
@@ -193,7 +170,6 @@ proof fn rounds_stay_within(start: Start, sent: [Signal], count: Int) {
 
   if count > 0 {
     rounds_stay_within(start, sent, count - 1)
-    round_reacts(start, count - 1)
     earlier = start.after_rounds(count - 1)
     prove every slot in 0..slot_count {
       start.reaction(earlier, slot) == :missing

@@ -148,7 +148,6 @@ proof fn merge_decides_signal(window: Window, board: Scoreboard, block: WiredBlo
   prove causes & board.faulted
     == (chosen.causes & board.faulted) | (window.tokens[node.predicate].causes & board.faulted)
   signals_are_settled(board.start, slot)
-  unfold board.start.reaction(board.start.signals(), slot)
 }
 
 proof fn causes_combine(board: Scoreboard, slot: Slot, left: Mask, right: Mask, predicate: Mask) {
@@ -180,7 +179,6 @@ proof fn address_is_true(window: Window, board: Scoreboard, block: WiredBlock, s
   if node.opcode != :merge and causes & board.faulted == 0 {
     prove left.causes & board.faulted == 0
     prove left.value == received(block.source, board.start.signals(), :left(slot)).number()
-    prove node.immediate == (block.source.instructions[slot].immediate else 0)
   }
 }
 

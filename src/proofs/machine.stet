@@ -97,7 +97,6 @@ pub proof fn only_complete_blocks_commit(block: WiredBlock, start: Start, block_
   require start.block == block.source, abort_of(start, block_count) is none
   claim is_complete(start)
 
-  unfold abort_of(start, block_count)
   outputs_are_usable(block, start)
   signals_suit_their_slots(start)
   if first_fired(start, 0) is some(exit) { prove is_only_exit(start, exit) }
@@ -108,11 +107,6 @@ proof fn registers_get_their_tokens(block: WiredBlock, board: Scoreboard, window
   claim every register in 0..register_count {
     register_after(board.start, register)
       == (value_for(register, block, board, window) else board.start.registers[register])
-  } by {
-    prove has_bit(block.writes, register) == has_bit32(block.writes, register)
-    if sender(block.source, :register(register)) is some(slot) {
-      prove has_bit(block.outputs, slot)
-    }
   }
 }
 

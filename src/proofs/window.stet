@@ -116,7 +116,6 @@ proof fn delivery_informs(board: Scoreboard, was: Scoreboard, block: WiredBlock,
   require board.doomed == was.doomed | canceled_by(block, slot, was.expected(slot))
   claim board.knows_inputs()
 
-  signals_suit_their_slots(board.start)
   (source, signal, node) = (block.source, was.expected(slot), block.nodes[slot])
   (before, now) = (arrivals(was.start, was.arrived), arrivals(was.start, board.arrived))
   prove every target: Target {
@@ -180,8 +179,6 @@ spec fn awaits_store(block: WiredBlock, arrived: Mask, slot: Slot) -> Bool {
 proof fn earlier_stores_are_awaited(block: WiredBlock, arrived: Mask, slot: Slot) {
   require slot < block.nodes.size
   claim (block.nodes[slot].earlier_stores & ~arrived != 0) == awaits_store(block, arrived, slot)
-
-  mask_has_a_slot(block.nodes[slot].earlier_stores & ~arrived)
 }
 
 proof fn idle_block_is_stuck(board: Scoreboard, block: WiredBlock) {
@@ -214,17 +211,10 @@ proof fn held_up_slot_sends_nothing(board: Scoreboard, block: WiredBlock, slot: 
   claim board.start.reaction(sent, slot) == :missing
 
   if block.source.instructions.get(slot) is some(instruction) {
-    prove has_bit(board.waiting, slot) and not has_bit(board.doomed, slot)
     prove not is_canceled(block.source, sent, slot)
     if awaits_store(block, board.arrived, slot) {
       prove not stores_are_settled(block.source, sent, instruction.order)
-    } else {
-      prove has_bit(board.lacks_left, slot)
-        or has_bit(board.lacks_right, slot)
-        or has_bit(board.lacks_predicate, slot)
     }
-
-    unfold board.start.reaction(sent, slot)
   }
 }
 
