@@ -104,6 +104,13 @@ spec fn is_within(part: Mask, whole: Mask) -> Bool {
   every slot in 0..slot_count { has_bit(whole, slot) or not has_bit(part, slot) }
 }
 
+proof fn sending_keeps_causes(board: Scoreboard, slot: Slot) {
+  spec sent = board.sent() | bit(slot)
+  claim (board.arrived | bit(slot)) | board.in_flight == sent,
+    board.arrived | (board.in_flight | bit(slot)) == sent
+  claim every causes: Mask { causes & ~board.sent() != 0 or causes & ~sent == 0 }
+}
+
 proof fn delivery_informs(board: Scoreboard, was: Scoreboard, block: WiredBlock, slot: Slot) {
   require was.start.block == block.source,
     slot < block.nodes.size,
