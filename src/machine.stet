@@ -75,7 +75,9 @@ internal inline fn Machine.step(
   claim result.abort == abort_of(start, block_count)
   claim if result.abort is none { is_complete(start) and self == after_commit(start) }
   claim 0 <= result.cycles <= max_block_cycles
-  claim 0 <= result.executed <= block.nodes.size and 0 <= result.wasted <= block.nodes.size
+  claim 0 <= result.executed <= slot_count and -slot_count <= result.wasted <= slot_count
+  claim 0 <= result.executed <= block.nodes.size
+  claim 0 <= result.wasted <= block.nodes.size
 
   // A faulting or stuck block changes nothing, and any other has met `commit`'s requirements.
   claim if result.abort is none { Machine.commit called } else { identical(self, old self) }

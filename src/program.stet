@@ -57,6 +57,7 @@ pub data Report {
 
 // Checks the blocks, and fails at the first flaw.
 pub fn Program.new(blocks: [Block]) -> Program fails Invalid {
+  claim never panics
   claim succeeds == every block in blocks { is_acceptable(block, blocks.size) }
   claim if succeeds { result.source() == blocks }
 
@@ -69,6 +70,7 @@ pub fn Program.new(blocks: [Block]) -> Program fails Invalid {
 
 // Reads blocks from the binary format, and checks them.
 pub fn Program.load(image: [u8]) -> Program fails Damaged | Invalid {
+  claim never panics
   claim if succeeds { result.source() == binary.decode(image) }
   claim if binary.decode(image) returns blocks {
     succeeds == every block in blocks { is_acceptable(block, blocks.size) }
@@ -86,6 +88,7 @@ pub fn Program.run(
   max_blocks: Int,
   timing: Timing = Timing {},
 ) -> Report {
+  claim never panics
   claim terminates
   claim 0 <= result.committed <= max(max_blocks, 0)
   claim if result.stop is :faulted(_) | :stuck(_) { result.committed < max_blocks }
@@ -105,9 +108,14 @@ pub fn Program.run(
   while machine.next_block is some(number) {
     decreases max(max_blocks, 0) - report.committed
     invariant 0 <= report.committed <= max(limit, 0)
+
+    // Each count has a bound of its own, or `stet add` would report its guard as unproved.
     invariant 0 <= report.cycles <= report.committed * max_block_cycles
     invariant 0 <= report.fetched <= report.committed * slot_count
-    invariant 0 <= report.executed <= report.fetched and 0 <= report.wasted <= report.fetched
+    invariant 0 <= report.executed <= report.committed * slot_count
+    invariant -report.committed * slot_count <= report.wasted <= report.committed * slot_count
+    invariant 0 <= report.executed <= report.fetched
+    invariant 0 <= report.wasted <= report.fetched
     invariant window.is_reusable()
     invariant after_blocks(@source(), old machine, report.committed) == machine
     invariant outcome(@source(), old machine, 0, limit)

@@ -67,7 +67,7 @@ pub inline fn StoreQueue.load(self, memory: [u8], order: Order, span: Span) -> u
 }
 
 // Makes the stores, in the order of their numbers.
-pub inline fn StoreQueue.commit(self, edit memory: [u8]) {
+internal inline fn StoreQueue.commit(self, edit memory: [u8]) {
   proved require @fits_in(memory.size)
   claim every address in 0..memory.size {
     memory[address] == @byte_before(order_count, old memory, address)

@@ -66,7 +66,7 @@ pub fn Window.new() -> Window {
   Window { tokens: [Token {}; slot_count + 1], due: [0; slot_count], stores: StoreQueue.new() }
 }
 
-pub inline fn Window.execute(
+internal inline fn Window.execute(
   edit self,
   block: WiredBlock,
   registers: [Int; register_count],

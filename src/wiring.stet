@@ -49,7 +49,7 @@ pub type WiredBlock {
   claim is_connected(@nodes, @writers, @source, slot_count)
   claim every slot in 0..slot_count { @has_true_masks(slot) }
 
-pub fn wire(block: Block) -> WiredBlock {
+internal fn wire(block: Block) -> WiredBlock {
   proved require is_sound(block)
   claim result.source == block
 
