@@ -84,7 +84,7 @@ fn has_unused_field(instruction: Instruction) -> Bool {
 }
 
 // A set of targets.
-type Targets { registers: Mask, predicates: Mask, lefts: Mask, rights: Mask }
+type Targets { registers: u32, predicates: Mask, lefts: Mask, rights: Mask }
 
 fn Targets.has(self, target: Target) -> Bool {
   match target {
@@ -103,7 +103,7 @@ fn Targets.remove(edit self, target: Target) {
 
   match target {
     :nowhere => {}
-    :register(register) => @registers &= ~bit(register)
+    :register(register) => @registers &= ~(u32(1) << register)
     :predicate(slot) => @predicates &= ~bit(slot)
     :left(slot) => @lefts &= ~bit(slot)
     :right(slot) => @rights &= ~bit(slot)
