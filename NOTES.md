@@ -6,6 +6,7 @@ SPEC.md is a brief, so the instruction set, the binary format and the timing are
 - **May two instructions send to the same input or register?** Here they may not, since the result would depend on which came first. The two arms of a condition meet in a `merge`.
 - **Should the checker refuse instructions that wait for each other?** Here it doesn't, since an empty token can break the circle. If none does, the block is stuck when it runs.
 - **What is a wasted instruction?** Here it's one that was fetched, and that either didn't execute or decided no output of a committed block.
+- **Should one call of `run` be able to go on without limit?** Here it isn't, since its count of cycles could overflow after weeks of slow blocks, and break rule 6. The other way is to widen `Report`'s counts, which would change their types for callers.
 
 ## Rules that always hold
 1. My block commits only when every output that it declares has a value or an empty token, and exactly one exit has fired.
@@ -19,5 +20,6 @@ SPEC.md is a brief, so the instruction set, the binary format and the timing are
 ISA.md gives the processor's rules. Beyond those:
 - Running a machine that has halted does nothing, and reports `halted`. Set `next_block` to start it again.
 - A `max_blocks` of 0 or less runs nothing. A program that halts in its last allowed block reports `halted`.
+- A `max_blocks` above `max_blocks_per_run`, which is a little over a trillion, counts as that. The run reports `block_limit` there, and another carries on.
 - A report counts only its own call of `run`.
 - An empty image is a program with no blocks, and starting it reports `bad_start`.

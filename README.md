@@ -53,15 +53,27 @@ demo/main.stet compares a branching loop with a predicated one, and shows a faul
 On one core, the benchmark simulated about 60 to 180 million instructions a second, and loaded 50,000 full blocks in 0.4 s and 440 MB.
 
 ## What's proved
-- A block commits only when the readiness masks show a token for every store, every exit and everything that sends to a register, and show that exactly one exit fired. That the masks follow the tokens is only tested.
-- A faulting or stuck block leaves the registers, the memory and the next block as they were.
-- A block changes no register that it doesn't declare, and a commit skips each register whose sender is marked empty. Matching registers to their senders is only tested.
-- Of the stores that a block has queued, a load sees just those with lower numbers, byte for byte, and a commit makes them all in numbered order and changes no other byte. That the right stores are queued, and that a load waits for them, is only tested.
-- Every run ends, and commits at most `max_blocks` blocks.
-- No bytes can crash or hang `decode`, and every instruction reads back as it was written.
+`Program.run` is proved to give the registers, the memory, the next block, the number of commits and the reason for stopping that ISA.md's rules do, for every program, machine and timing. Three files state those rules, with no cycles and nothing carried between blocks but the machine: src/soundness.stet says which blocks may run, src/dataflow.stet which token each instruction sends, and src/ending.stet how a block ends. In particular:
+- A block commits only when every register and store that its header declares has a value or an empty token, and exactly one exit has fired. A fault that reaches one of those or an exit stops it.
+- A commit changes just the declared registers that were sent values, and the bytes of the stores that executed. The next block is the one that the fired exit names.
+- However a run stops, the machine holds just what the blocks before that point committed. A faulting or stuck block changes nothing.
+- A load issues only once every store with a lower number has sent its token, and sees the bytes of just those that executed. A commit makes the stores in numbered order.
+- No token or queued store that's left over from one block affects another's results.
+- The timing changes neither the results nor why a run stops. An output is reported as unaccounted only if it could never get a token.
+- `Program.new` accepts just the blocks that ISA.md allows, and those are the blocks that run. The same goes for `Program.load`, of the blocks that `decode` reads.
+- Every instruction reads back from its bytes as it was written.
+- A run commits at most `max_blocks` blocks, and executes and wastes no more instructions than it fetched.
+- Nothing in the package can panic or loop forever, whatever text, bytes, blocks, machine or timing it's given.
+
+## Where the proofs stop
+- The rules share two things with the processor: the arithmetic in src/alu.stet, and the table of opcodes' kinds in src/isa.stet. Of the arithmetic, it's only proved that nothing but a division by zero faults.
+- That those three files say what ISA.md's words do is for a reader to judge, and for the model below to test.
+- Running out of memory isn't covered, and nor is your own code, as when it puts 65 instructions in a `Block`.
+- `stet add` proves the package again, which takes a minute or two. A function of yours that calls it can then `claim never panics`. But Stet doesn't yet accept a call of `run` in a file that says `must not panic`, so use `must only panic explicitly` there.
+
+No rule rests on a check at run time. A build still has some guards, which are proved never to fail.
 
 ## What's only tested
-- Results, faults, cycles and waste match a slow, plain model, on random programs that stop in every way, and on images with flipped bits.
-- The timing doesn't change the results, or why a run stops.
-- The checker's refusals, the assembler, and the round trip of whole images.
-- Checking and running never panic. The processor keeps some run-time checks on facts that the checker establishes.
+- Each arithmetic opcode's answers, and the exact counts of cycles and of fetched, executed and wasted instructions. These match a slow, plain model, as the results do: on each opcode's edge cases, on random programs that stop in every way, and on images with flipped bits.
+- Which flaw the checker names when it refuses a block, and the text of each message.
+- What the assembler makes of a text, the layout of the binary format, and the round trip of whole images.
