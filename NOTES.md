@@ -6,7 +6,7 @@ SPEC.md is a brief, so the instruction set, the binary format and the timing are
 - **May two instructions send to the same input or register?** Here they may not, since the result would depend on which came first. The two arms of a condition meet in a `merge`.
 - **Should the checker refuse instructions that wait for each other?** Here it doesn't, since an empty token can break the circle. If none does, the block is stuck when it runs.
 - **What is a wasted instruction?** Here it's one that was fetched, and that either didn't execute or decided no output of a committed block.
-- **Should one call of `run` be able to go on without limit?** Here it isn't, since its count of cycles could overflow after weeks of slow blocks, and break rule 6. The other way is to widen `Report`'s counts, which would change their types for callers.
+- **Should one call of `run` be able to go on without limit?** Here it can't, since its count of cycles could overflow after weeks of slow blocks, and break rule 6. The other way is to widen `Report`'s counts, which would change their types for callers.
 
 ## Rules that always hold
 1. My block commits only when every output that it declares has a value or an empty token, and exactly one exit has fired.

@@ -74,6 +74,8 @@ internal inline fn Machine.step(
   // The block ends as ISA.md says, whatever the timing is and whatever the window held before.
   claim result.abort == abort_of(start, block_count)
   claim if result.abort is none { is_complete(start) and self == after_commit(start) }
+
+  // The looser bounds here are the ones that `stet add` can use to rule out an overflow in `run`.
   claim 0 <= result.cycles <= max_block_cycles
   claim 0 <= result.executed <= slot_count and -slot_count <= result.wasted <= slot_count
   claim 0 <= result.executed <= block.nodes.size

@@ -104,6 +104,7 @@ spec fn is_within(part: Mask, whole: Mask) -> Bool {
   every slot in 0..slot_count { has_bit(whole, slot) or not has_bit(part, slot) }
 }
 
+// Without this, the proofs about sending only just pass, and may fail in an importer's project.
 proof fn sending_keeps_causes(board: Scoreboard, slot: Slot) {
   spec sent = board.sent() | bit(slot)
   claim (board.arrived | bit(slot)) | board.in_flight == sent,
