@@ -71,3 +71,17 @@ test "a block holds 64 instructions" {
     ..,
   }
 }
+
+test "a block can't have a name that a jump would take for something else" {
+  name = each("#2", "#loop", "@0", "if_true", "if_false", "->")
+  source = """
+    block first
+      jump {name}
+    block {name}
+      halt
+    block third
+      halt
+    """
+
+  expect assemble(source) fails SyntaxError { line: 3, .. }
+}
