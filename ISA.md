@@ -91,3 +91,5 @@ An image is its blocks, one after another. Numbers are little-endian. A block ha
       LABEL: OPCODE if_true @3 #-8 -> r1 OTHER.left   ; A comment
 
 Spaces separate the words, and all are optional except `block NAME` and the opcode. `@3` is a load's or a store's number, which is 0 if it's left out, and `#-8` is an immediate, in decimal. A `read` may name its register, as in `read r1`, and a `jump` its block, as in `jump NAME`. A target is a register, or a label in the same block followed by `.left`, `.right` or `.predicate`.
+
+A name or a label is any word without a `;`, except that a block's name can't be `if_true`, `if_false` or `->`, or begin with `#` or `@`, since those mean something else after `jump`.

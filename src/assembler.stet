@@ -1,6 +1,6 @@
 // Reads blocks from the text form that ISA.md describes.
 
-import ./isa { Block, Instruction, Opcode, Order, Register, Slot, Target, slot_count }
+import ./isa { Block, Condition, Instruction, Opcode, Order, Register, Slot, Target, slot_count }
 
 pub table Mistake | complaint: Str {
   outside_block   | "comes before any block"
@@ -15,6 +15,7 @@ pub table Mistake | complaint: Str {
   bad_target      | "doesn't end in .left, .right or .predicate"
   target_count    | "needs one or two targets after it"
   block_too_long  | "doesn't fit, as a block holds 64 instructions"
+  reserved_name   | "can't name a block, as it means something else after `jump`"
 }
 
 pub data SyntaxError { line: Int, word: Text, mistake: Mistake }
@@ -29,11 +30,26 @@ type Line { number: Int, words: List<Text> } where words.size > 0
 // The lines of one block.
 type Section { header: Line, body: List<Line> }
 
+// What a word means after an opcode. A name is a register's or a block's.
+type Role = arrow | condition(Condition) | order(digits: Str) | number(digits: Str) | name
+
+fn role_of(word: Str) -> Role {
+  if word.strip_prefix("@") is some(digits) { return :order(digits) }
+  if word.strip_prefix("#") is some(digits) { return :number(digits) }
+  match word {
+    "->" => :arrow
+    "if_true" => :condition(:if_true)
+    "if_false" => :condition(:if_false)
+    else => :name
+  }
+}
+
 pub fn assemble(source: Str) -> List<Block> fails SyntaxError {
   sections = split_sections(source)
   var block_numbers = Map<Text, Int>()
   for number, section in sections {
     name = section.header.words.get(1) else fail section.header.error("block", :missing_name)
+    if role_of(name) is not :name { fail section.header.error(name, :reserved_name) }
     if block_numbers.has(name) { fail section.header.error(name, :repeated) }
     block_numbers[name] = number
   }
@@ -101,7 +117,8 @@ fn Line.instruction(self, labels: Map<Text, Slot>, block_numbers: Map<Text, Int>
   name = words.first() else fail @error(@words[0], :missing_opcode)
   opcode = Opcode.from_name(name) else fail @error(name, :unknown_opcode)
   rest = words[1..]
-  arrow = rest.find_where(word => word == "->") else return @fields(opcode, rest, block_numbers)
+  arrow = rest.find_where(word => role_of(word) is :arrow)
+    else return @fields(opcode, rest, block_numbers)
   instruction = @fields(opcode, rest[..arrow], block_numbers)
   targets: [Target; 2] = match rest[arrow + 1..] {
     [only] => [@target(only, labels), :nowhere]
@@ -116,10 +133,11 @@ fn Line.instruction(self, labels: Map<Text, Slot>, block_numbers: Map<Text, Int>
 fn Line.fields(self, opcode: Opcode, words: [Text], block_numbers: Map<Text, Int>) -> Instruction {
   var instruction = Instruction { opcode }, has_order = false
   for word in words {
-    if word is "if_true" | "if_false" {
+    role = role_of(word)
+    if role is :condition(condition) {
       if instruction.condition != :always { fail @error(word, :unexpected) }
-      instruction.condition = if word == "if_true" { :if_true } else { :if_false }
-    } else if word.strip_prefix("@") is some(digits) {
+      instruction.condition = condition
+    } else if role is :order(digits) {
       if has_order { fail @error(word, :unexpected) }
       instruction.order = @order(digits)
       has_order = true
@@ -133,7 +151,7 @@ fn Line.fields(self, opcode: Opcode, words: [Text], block_numbers: Map<Text, Int
 }
 
 fn Line.immediate(self, opcode: Opcode, word: Str, block_numbers: Map<Text, Int>) -> i32 {
-  number: Int = if word.strip_prefix("#") is some(digits) {
+  number: Int = if role_of(word) is :number(digits) {
     digits.to_int() else fail @error(word, :bad_number)
   } else {
     match opcode {

@@ -83,5 +83,6 @@ test "a block can't have a name that a jump would take for something else" {
       halt
     """
 
-  expect assemble(source) fails SyntaxError { line: 3, .. }
+  expect complaint(source)
+    == "line 3: `{name}` can't name a block, as it means something else after `jump`"
 }
