@@ -52,3 +52,17 @@ test "no bit of an image is ignored" {
     }
   }
 }
+
+// A round trip can't see two opcodes trade numbers, but an image that's already saved would.
+test "each opcode has the number that ISA.md gives it" {
+  names = """
+    constant read    move    merge   add     sub     mul     div
+    rem      bit_and bit_or  bit_xor shl     shr     sar     eq
+    ne       lt      le      gt      ge      ltu     load8   load16
+    load32   load64  store8  store16 store32 store64 jump    halt
+    """
+
+  for number, name in names.words().list() {
+    expect decode(with_byte(12, u8(number)))[0].instructions[0].opcode.name == name
+  }
+}
