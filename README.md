@@ -61,7 +61,7 @@ On one core, the benchmark simulated about 60 to 180 million instructions a seco
 - No token or queued store that's left over from one block affects another's results.
 - The timing changes neither the results nor why a run stops. An output is reported as unaccounted only if it could never get a token.
 - `Program.new` accepts just the blocks that ISA.md allows, and those are the blocks that run. The same goes for `Program.load`, of the blocks that `decode` reads.
-- Every instruction reads back from its bytes as it was written.
+- `decode` reads back any blocks that `encode` writes. It accepts just the images that are whole blocks, one after another, and ignores none of their bits.
 - A run commits at most `max_blocks` blocks, and executes and wastes no more instructions than it fetched.
 - Nothing in the package can panic or loop forever, whatever text, bytes, blocks, machine or timing it's given.
 
@@ -76,4 +76,5 @@ No rule rests on a check at run time. A build still has some guards, which are p
 ## What's only tested
 - Each arithmetic opcode's answers, and the exact counts of cycles and of fetched, executed and wasted instructions. These match a slow, plain model, as the results do: on each opcode's edge cases, on random programs that stop in every way, and on images with flipped bits.
 - Which flaw the checker names when it refuses a block, and the text of each message.
-- What the assembler makes of a text, the layout of the binary format, and the round trip of whole images.
+- What the assembler makes of a text. Random programs are written out with awkward names, and read back.
+- That an instruction's bytes, the opcodes' numbers and the default timing are the ones that ISA.md gives.

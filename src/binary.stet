@@ -23,24 +23,57 @@ pub Damaged is Shown {
 }
 
 pub fn encode(blocks: [Block]) -> List<u8> {
+  claim is_image_of(result, blocks)
+
   var image = List<u8>()
-  for block in blocks {
-    image.extend(magic)
-    image.push(u8(block.instructions.size))
-    image.put_le32(block.writes)
-    image.put_le32(block.stores)
-    for instruction in block.instructions { image.extend(encode_instruction(instruction)) }
+  for number, block in blocks {
+    invariant image.size == offset_of(blocks, number) and begins_with(image, blocks, number)
+
+    append_block(edit image, block)
   }
 
   image
 }
 
+fn append_block(edit image: List<u8>, block: Block) {
+  claim image.size == old image.size + size_of(block) and (old image).is_prefix_of(image)
+  claim has_block_at(image, old image.size, block)
+
+  image.extend(magic)
+  image.push(u8(block.instructions.size))
+  image.put_le32(block.writes)
+  image.put_le32(block.stores)
+  for slot, instruction in block.instructions {
+    invariant image.size == old image.size + header_size + slot * instruction_size
+    invariant (old image).is_prefix_of(image) and has_header_at(image, old image.size, block)
+    invariant every done in 0..slot {
+      instruction_at(image, old image.size, done) == block.instructions[done]
+    }
+
+    image.extend(encode_instruction(instruction))
+  }
+}
+
 pub fn decode(image: [u8]) -> List<Block> fails Damaged {
   claim terminates
+
+  // It returns the blocks that the image holds, and refuses only bytes that are the image of none.
+  claim if succeeds { is_image_of(image, result) }
+  claim every written: List<Block> {
+    if is_image_of(image, written) { succeeds and result == written }
+  }
 
   var blocks = List<Block>()
   var offset: Size = 0
   while offset < image.size {
+    invariant offset == offset_of(blocks, blocks.size) and offset <= image.size
+    invariant begins_with(image, blocks, blocks.size)
+    invariant every written: List<Block> {
+      if is_image_of(image, written) {
+        blocks.is_prefix_of(written) and offset == offset_of(written, blocks.size)
+      }
+    }
+
     header = image.slice(offset, offset + header_size) else fail :truncated(offset)
     count = Int(header[3])
     if not header.starts_with(magic) or count > slot_count { fail :bad_header(offset) }
@@ -50,6 +83,9 @@ pub fn decode(image: [u8]) -> List<Block> fails Damaged {
 
     var instructions = List<Instruction>()
     for slot in 0..count {
+      invariant instructions.size == slot
+      invariant every done in 0..slot { instruction_at(image, offset, done) == instructions[done] }
+
       at = start + slot * instruction_size
       instructions.push(
         decode_instruction(image[at..at + instruction_size]) else fail :bad_instruction(at)
@@ -116,5 +152,59 @@ fn decode_target(byte: u8) -> Target? {
     0x40..=0x7f => :predicate(byte - 0x40)
     0x80..=0xbf => :left(byte - 0x80)
     0xc0..=0xff => :right(byte - 0xc0)
+  }
+}
+
+// The bytes are these blocks, one after another, and nothing else.
+spec fn is_image_of(image: [u8], blocks: [Block]) -> Bool {
+  image.size == offset_of(blocks, blocks.size) and begins_with(image, blocks, blocks.size)
+}
+
+spec fn begins_with(image: [u8], blocks: [Block], count: Int) -> Bool {
+  every number, block in blocks {
+    number >= count or has_block_at(image, offset_of(blocks, number), block)
+  }
+}
+
+spec fn offset_of(blocks: [Block], number: Int) -> Int {
+  claim result >= 0
+
+  previous = blocks.get(number - 1) else return 0
+  offset_of(blocks, number - 1) + size_of(previous)
+}
+
+spec fn size_of(block: Block) -> Int { header_size + block.instructions.size * instruction_size }
+
+spec fn has_block_at(image: [u8], offset: Int, block: Block) -> Bool {
+  has_header_at(image, offset, block)
+    and offset + size_of(block) <= image.size
+    and every slot, instruction in block.instructions {
+      instruction_at(image, offset, slot) == instruction
+    }
+}
+
+spec fn has_header_at(image: [u8], offset: Int, block: Block) -> Bool {
+  0 <= offset <= image.size - header_size
+    and appears_at(image, magic, offset)
+    and image[offset + 3] == block.instructions.size
+    and little_endian(image[offset + 4..offset + 8]) == block.writes
+    and little_endian(image[offset + 8..offset + 12]) == block.stores
+}
+
+// An instruction of the block whose header is at `offset`.
+spec fn instruction_at(image: [u8], offset: Int, slot: Int) -> Instruction? {
+  at = offset + header_size + slot * instruction_size
+  if not (0 <= at <= image.size - instruction_size) { return none }
+  decode_instruction(image[at..at + instruction_size])
+}
+
+pub proof fn images_read_back(blocks: List<Block>) {
+  claim decode(encode(blocks)) returns read and read == blocks
+}
+
+// `is_image_of` takes `decode_instruction` on trust, so this rules out one that ignores a bit.
+pub proof fn instructions_have_one_form(bytes: [u8; instruction_size]) {
+  claim if decode_instruction(bytes) is some(instruction) {
+    encode_instruction(instruction) == bytes
   }
 }
