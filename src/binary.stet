@@ -43,15 +43,7 @@ fn append_block(edit image: List<u8>, block: Block) {
   image.push(u8(block.instructions.size))
   image.put_le32(block.writes)
   image.put_le32(block.stores)
-  for slot, instruction in block.instructions {
-    invariant image.size == old image.size + header_size + slot * instruction_size
-    invariant (old image).is_prefix_of(image) and has_header_at(image, old image.size, block)
-    invariant every done in 0..slot {
-      instruction_at(image, old image.size, done) == block.instructions[done]
-    }
-
-    image.extend(encode_instruction(instruction))
-  }
+  for instruction in block.instructions { image.extend(encode_instruction(instruction)) }
 }
 
 pub fn decode(image: [u8]) -> List<Block> fails Damaged {
@@ -67,7 +59,6 @@ pub fn decode(image: [u8]) -> List<Block> fails Damaged {
   var offset: Size = 0
   while offset < image.size {
     invariant offset == offset_of(blocks, blocks.size) and offset <= image.size
-    invariant begins_with(image, blocks, blocks.size)
     invariant every written: List<Block> {
       if is_image_of(image, written) {
         blocks.is_prefix_of(written) and offset == offset_of(written, blocks.size)

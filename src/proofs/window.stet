@@ -219,6 +219,7 @@ proof fn held_up_slot_sends_nothing(board: Scoreboard, block: WiredBlock, slot: 
   claim board.start.reaction(sent, slot) == :missing
 
   if block.source.instructions.get(slot) is some(instruction) {
+    // Only canceling could make it send, while it lacks an input or awaits a store.
     prove not is_canceled(block.source, sent, slot)
     if awaits_store(block, board.arrived, slot) {
       prove not stores_are_settled(block.source, sent, instruction.order)
