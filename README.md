@@ -45,7 +45,7 @@ Always look at `report.stop`, which is `halted`, `block_limit`, `bad_start`, `fa
 
 A compiler can skip the text, and build `Block` and `Instruction` values. Putting 65 instructions in a `Block` panics, so use `Instructions.of(list)` to test whether they fit.
 
-demo/main.stet compares a branching loop with a predicated one, and shows a fault. bench/main.stet times the package.
+demo/main.stet compares a branching loop with a predicated one, and shows a fault. bench/main.stet times the package. slow/importer.sh adds it to a new project and runs the example above, so run that after changing a claim.
 
     stet build demo/main.stet -o tmp/demo && tmp/demo
     stet build bench/main.stet -o tmp/bench && tmp/bench

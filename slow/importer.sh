@@ -1,0 +1,32 @@
+#!/bin/sh
+# Adds the package to a new project, as a user would, and runs README.md's example there.
+# It's outside the gate, since `stet add` proves the package again.
+set -eu
+
+package=$(cd "$(dirname "$0")/.." && pwd)
+project=$(mktemp -d)
+trap 'rm -rf "$project"' EXIT
+cd "$project"
+
+stet new . tool empty > /dev/null
+stet add "$package" lab/blockproc > added.txt 2>&1 || { cat added.txt; exit 1; }
+
+# `stet add` can report a guard that `stet prove` has ruled out, so the gate wouldn't see it.
+if grep -Ei 'guard|panic|loop' added.txt; then exit 1; fi
+
+sed -n '/^```stet$/,/^```$/p' "$package/README.md" | grep -v '^```' > src/main.stet
+test "$(stet run)" = "halted: r1 = 42, 5 cycles, 0 wasted"
+
+# A user's own claims can rest on the package's.
+cat >> src/main.stet << 'END'
+
+pub fn ignores_timing(image: [u8], start: Machine, timing: Timing) -> Bool {
+  claim never panics
+  claim if succeeds { result }
+
+  program = Program.load(image)
+  var one = copy start, other = copy start
+  program.run(edit one, 10).stop == program.run(edit other, 10, timing).stop and one == other
+}
+END
+stet prove
