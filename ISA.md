@@ -31,7 +31,7 @@ Any instruction may have a condition, `if_true` or `if_false`, and then takes a 
 Otherwise an instruction executes once it has all its inputs. If one of them is a fault, it does nothing but pass that on, though a `merge` ignores its right token unless its left is empty. A fault only matters if it reaches a register output, a store or an exit.
 
 ## Loads and stores
-Each has its own number, from 0 to 31, and they behave as if they ran in that order. A load waits until every store with a lower number has executed or been canceled, and sees their bytes. Memory itself changes only when the block commits.
+Each has its own number, from 0 to 31, and they behave as if they ran in that order. A load waits until every store with a lower number has executed or been canceled, and sees their bytes. A store that sends a fault has no bytes. Memory itself changes only when the block commits.
 
 ## How a block ends
 A block waits for a token for every declared register, every store and every exit, and for nothing else. Then the first row that fits decides.
@@ -65,6 +65,8 @@ Blocks don't overlap. Each is fetched, run and committed, as a `Timing` says.
 | `multiply`, `divide`, `load` | 3, 12, 2 | Cycles until the result can be used. Any number may be under way at once |
 | `commit` | 1 | Cycles to commit, which a failed block doesn't pay |
 
+A width is from 1 to 64, a latency from 1 to 65,535, and `commit` from 0 to 65,535.
+
 Every other instruction takes one cycle, and so does one that sends a fault. Canceling takes a cycle too, but none of the issue width. A stuck block is charged up to the last cycle in which anything moved.
 
 An instruction is *useful* if it executed, its block committed, and its token decided an output, either directly or through other instructions. That includes a comparison that canceled a store. Every other fetched instruction is *wasted*. Where two tokens could cancel an instruction, the first to arrive gets the credit, or both if they tie, so waste can vary with the timing.
@@ -90,6 +92,6 @@ An image is its blocks, one after another. Numbers are little-endian. A block ha
     block NAME writes r1 r2 stores 0 3
       LABEL: OPCODE if_true @3 #-8 -> r1 OTHER.left   ; A comment
 
-Spaces separate the words, and all are optional except `block NAME` and the opcode. `@3` is a load's or a store's number, which is 0 if it's left out, and `#-8` is an immediate, in decimal. A `read` may name its register, as in `read r1`, and a `jump` its block, as in `jump NAME`. A target is a register, or a label in the same block followed by `.left`, `.right` or `.predicate`.
+A line ends with LF or CR LF. Spaces or tabs separate the words, and all are optional except `block NAME` and the opcode. `@3` is a load's or a store's number, which is 0 if it's left out, and `#-8` is an immediate, in decimal. A `read` may name its register, as in `read r1`, and a `jump` its block, as in `jump NAME`. A target is a register, or a label in the same block followed by `.left`, `.right` or `.predicate`.
 
-A name or a label is any word without a `;`, except that a block's name can't be `if_true`, `if_false` or `->`, or begin with `#` or `@`, since those mean something else after `jump`.
+A name or a label is any word without a `;`, except that a block's name can't be `if_true`, `if_false` or `->`, or begin with `#` or `@`, since those mean something else after `jump`. Declaring a register or a store twice is the same as declaring it once.

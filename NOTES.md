@@ -3,6 +3,7 @@
 ## Open questions
 SPEC.md is a brief, so the instruction set, the binary format and the timing are this project's own. These choices matter most.
 - **Does a fault that no output depends on fail its block?** Here it doesn't, so a compiler can hoist a load or a division above the condition that protects it. The instruction just counts as wasted.
+- **Which fault should a block report, if it has several?** Here it's the one at the lowest slot. So if a store faults, a later load reads the old bytes, and a fault that only those cause can be reported in place of the store's. The other way is to report the first in the order of the loads and stores. The block changes nothing either way.
 - **May two instructions send to the same input or register?** Here they may not, since the result would depend on which came first. The two arms of a condition meet in a `merge`.
 - **Should the checker refuse instructions that wait for each other?** Here it doesn't, since an empty token can break the circle. If none does, the block is stuck when it runs.
 - **What is a wasted instruction?** Here it's one that was fetched, and that either didn't execute or decided no output of a committed block.

@@ -43,7 +43,7 @@ fn main() {
 
 Always look at `report.stop`, which is `halted`, `block_limit`, `bad_start`, `faulted(…)` or `stuck(…)`. The machine is left as the last committed block left it, so another `run` carries on, and a `max_blocks` of 1 takes a single step. The report also counts `committed` blocks, `cycles`, and `fetched`, `executed` and `wasted` instructions.
 
-A compiler can skip the text, and build `Block` and `Instruction` values. Putting 65 instructions in a `Block` panics, so use `Instructions.of(list)` to test whether they fit.
+A compiler can skip the text, and build `Block` and `Instruction` values. Putting 65 instructions in a `Block` panics, so use `Instructions.of(list)` to test whether they fit. So does putting a number in a `Timing` that's outside ISA.md's ranges, which `PerCycle.of(width)` and `Latency.of(cycles)` test.
 
 demo/main.stet compares a branching loop with a predicated one, and shows a fault. bench/main.stet times the package. slow/importer.sh adds it to a new project and runs the example above, so run that after changing a claim.
 

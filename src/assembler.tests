@@ -86,3 +86,7 @@ test "a block can't have a name that a jump would take for something else" {
   expect complaint(source)
     == "line 3: `{name}` can't name a block, as it means something else after `jump`"
 }
+
+test "an output that's declared twice is declared once" {
+  expect assemble("block a writes r1 r1 stores 2 2") == assemble("block a writes r1 stores 2")
+}

@@ -1,7 +1,8 @@
 // Blocks at the format's limits, which random ones seldom reach.
 
 import blockproc {
-  Block, Instruction, Instructions, Machine, Program, Report, Timing, assemble, encode,
+  Block, Instruction, Instructions, Latency, Machine, PerCycle, Program, Report, Timing, assemble,
+  encode,
 }
 
 const slowest = Timing { fetch_width: 1, issue_width: 1, divide: 65_535, commit: 65_535 }
@@ -58,4 +59,9 @@ test "the longest run of the slowest blocks can be counted" {
   slowest_block = 64 + 64 * 65_535 + 65_535
   expect blockproc.max_blocks_per_run > 1_000_000_000_000
   expect blockproc.max_blocks_per_run.checked_mul(slowest_block) is not none
+}
+
+test "a caller can test whether a number fits in a timing" {
+  expect [0, 1, 64, 65].filter_map(width => PerCycle.of(width)) == [1, 64]
+  expect [0, 1, 65_535, 65_536].filter_map(cycles => Latency.of(cycles)) == [1, 65_535]
 }

@@ -84,3 +84,19 @@ test "a store's empty token frees the loads that were waiting for it" {
   (stop, machine) = outcome(store_of_a_later_load("if_false"))
   expect stop == :halted and machine.registers[1] == 1 and machine.memory == [1, 2, 3, 4]
 }
+
+// NOTES.md asks whether the store should be blamed instead.
+test "a load passes over a store that faulted, and the lowest slot is blamed" {
+  (stop, machine) = outcome("""
+    block a writes r1 stores 0
+      follow: load8 @2 -> r1
+      fetch: load8 @1 #3 -> follow.left
+      save: store16 @0 #3
+      read r0 -> fetch.left save.left
+      constant #0 -> save.right
+      halt
+    """)
+
+  expect stop == :faulted(:bad_address(0, 4))
+  expect machine == Machine { memory: [1, 2, 3, 4] }
+}
