@@ -43,7 +43,7 @@ fn main() {
 
 Always look at `report.stop`, which is `halted`, `block_limit`, `bad_start`, `faulted(…)` or `stuck(…)`. The machine is left as the last committed block left it, so another `run` carries on, and a `max_blocks` of 1 takes a single step. The report also counts `committed` blocks, `cycles`, and `fetched`, `executed` and `wasted` instructions.
 
-A compiler can skip the text, and build `Block` and `Instruction` values. Putting 65 instructions in a `Block` panics, so use `Instructions.of(list)` to test whether they fit. So does putting a number in a `Timing` that's outside ISA.md's ranges, which `PerCycle.of(width)` and `Latency.of(cycles)` test.
+A compiler can skip the text, and build `Block` and `Instruction` values. Putting 65 instructions in a `Block` panics, so use `Instructions.of(list)` to test whether they fit. Making a `Timing` outside ISA.md's ranges panics too, so test a number from outside with `PerCycle.of(width)` or `Latency.of(cycles)`.
 
 demo/main.stet compares a branching loop with a predicated one, and shows a fault. bench/main.stet times the package. slow/importer.sh adds it to a new project and runs the example above, so run that after changing a claim.
 
@@ -53,7 +53,7 @@ demo/main.stet compares a branching loop with a predicated one, and shows a faul
 On one core, the benchmark simulated about 60 to 180 million instructions a second, and loaded 50,000 full blocks in 0.4 s and 440 MB.
 
 ## What's proved
-`Program.run` is proved to give the registers, the memory, the next block, the number of commits and the reason for stopping that ISA.md's rules do, for every program, machine and timing. Three files state those rules, with no cycles and nothing carried between blocks but the machine: src/soundness.stet says which blocks may run, src/dataflow.stet which token each instruction sends, and src/ending.stet how a block ends. In particular:
+`Program.run` is proved to give the registers, the memory, the next block, the number of commits and the reason for stopping that ISA.md's rules do, for every program, machine and timing. Three files state those rules, with no cycles and nothing carried between blocks but the machine: src/soundness.stet says which blocks may run, src/dataflow.stet which token each instruction sends, and src/ending.stet how a block ends. `outcome`, in src/program.stet, joins blocks into a run. In particular:
 - A block commits only when every register and store that its header declares has a value or an empty token, and exactly one exit has fired. A fault that reaches one of those or an exit stops it.
 - A commit changes just the declared registers that were sent values, and the bytes of the stores that executed. The next block is the one that the fired exit names.
 - However a run stops, the machine holds just what the blocks before that point committed. A faulting or stuck block changes nothing.
@@ -66,15 +66,15 @@ On one core, the benchmark simulated about 60 to 180 million instructions a seco
 - Nothing in the package can panic or loop forever, whatever text, bytes, blocks, machine or timing it's given.
 
 ## Where the proofs stop
-- The rules share two things with the processor: the arithmetic in src/alu.stet, and the table of opcodes' kinds in src/isa.stet. Of the arithmetic, it's only proved that nothing but a division by zero faults.
-- That those three files say what ISA.md's words do is for a reader to judge, and for the model below to test.
+- The rules share three things with the processor: the arithmetic in src/alu.stet, the limits and the opcodes' kinds in src/isa.stet, and the order of a stored number's bytes, which is `byte_of` in src/store_queue.stet. Of the arithmetic, it's only proved that nothing but a division by zero faults.
+- That those rules say what ISA.md's words do is for a reader to judge, and for the model below to test.
 - Running out of memory isn't covered, and nor is your own code, as when it puts 65 instructions in a `Block`.
 - `stet add` proves the package again, which takes a minute or two. A function of yours that calls it can then `claim never panics`. But Stet doesn't yet accept a call of `run` in a file that says `must not panic`, so use `must only panic explicitly` there.
 
 No rule rests on a check at run time. A build still has some guards, which are proved never to fail.
 
 ## What's only tested
-- Each arithmetic opcode's answers, and the exact counts of cycles and of fetched, executed and wasted instructions. These match a slow, plain model, as the results do: on each opcode's edge cases, on random programs that stop in every way, and on images with flipped bits.
+- Each arithmetic opcode's answers, and the exact counts of cycles and of fetched, executed and wasted instructions. These match a slow, plain model, as the results do: on each opcode's edge cases, on random programs that stop in every way, and on images with flipped bits. The proofs would allow every one of those counts to be 0.
 - Which flaw the checker names when it refuses a block, and the text of each message.
 - What the assembler makes of a text. Random programs are written out with awkward names, and read back.
 - That an instruction's bytes, the opcodes' numbers and the default timing are the ones that ISA.md gives.
