@@ -25,7 +25,7 @@ test "a block needs an exit" {
 test "an instruction's fields have to suit its opcode" {
   expect flaw(", halt, constant") == :missing_immediate(1)
   expect flaw(", read") == :missing_immediate(0)
-  expect flaw(each(", read #32", ", read #-1")) == :no_such_register(0)
+  expect flaw(each(", read #32", ", read #65 -> r1", ", read #-1")) == :no_such_register(0)
   expect flaw(each(", jump #1", ", jump #-1")) == :no_such_block(0)
   for line in [
     "halt #1", "move #0", "merge #1", "add @1", "halt -> r1", "jump -> r1", "store8 -> r1",

@@ -1,11 +1,13 @@
 import ./assembler { assemble }
+import ./checker { check_block }
 import ./wiring { wire }
 
 // Runs a block that's written on one line, with a comma for each line break. Every register is 0.
 fn board_after(source: Str, timing: Timing = Timing {}) -> Scoreboard {
-  block = wire(assemble("block a " + source.replace(",", "\n"))[0])
+  block = assemble("block a " + source.replace(",", "\n"))[0]
+  check_block(block, 1)
   var window = Window.new()
-  window.execute(block, [0; register_count], [0; 8], timing)
+  window.execute(wire(block), [0; register_count], [0; 8], timing)
 }
 
 test "an instruction issues when its operands arrive, wherever it stands" {

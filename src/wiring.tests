@@ -1,4 +1,5 @@
 import ./assembler { assemble }
+import ./checker { check_block }
 
 const sample = """
   block a writes r9 stores 0 2
@@ -11,8 +12,14 @@ const sample = """
     halt
   """
 
+fn wired_sample() -> WiredBlock {
+  block = assemble(sample)[0]
+  check_block(block, 1)
+  wire(block)
+}
+
 test "a block's masks, worked by hand" {
-  block = wire(assemble(sample)[0])
+  block = wired_sample()
   expect block.all == 0b111_1111
   expect block.takes_left == 0b011_1010 and block.takes_right == 0b001_0010
   expect block.if_true == 0 and block.if_false == 0b001_0000
@@ -21,13 +28,13 @@ test "a block's masks, worked by hand" {
 }
 
 test "a node knows its senders and its consumers" {
-  nodes = wire(assemble(sample)[0]).nodes
+  nodes = wired_sample().nodes
   expect nodes[3] is Node { left: 2, to_left: 0b10_0000, to_right: 0b1_0000, to_predicate: 0, .. }
   expect nodes[3].right == no_sender
   expect nodes[4] is Node { left: 2, right: 3, predicate: 5, senders: 0b10_1100, .. }
 }
 
 test "only a load waits for stores, and only for those with lower numbers" {
-  nodes = wire(assemble(sample)[0]).nodes
+  nodes = wired_sample().nodes
   expect nodes.map(node => node.earlier_stores) == [0, 0, 0, 0b10, 0, 0, 0]
 }
