@@ -1,26 +1,23 @@
 # Notes
 
 ## Open questions
-SPEC.md is a brief, so the instruction set, the binary format and the timing are this project's own. These choices matter most.
-- **Does a fault that no output depends on fail its block?** Here it doesn't, so a compiler can hoist a load or a division above the condition that protects it. The instruction just counts as wasted.
-- **Which fault should a block report, if it has several?** Here it's the one at the lowest slot. So if a store faults, a later load reads the old bytes, and a fault that only those cause can be reported in place of the store's. The other way is to report the first in the order of the loads and stores. The block changes nothing either way.
-- **May two instructions send to the same input or register?** Here they may not, since the result would depend on which came first. The two arms of a condition meet in a `merge`.
-- **Should the checker refuse instructions that wait for each other?** Here it doesn't, since an empty token can break the circle. If none does, the block is stuck when it runs.
-- **What is a wasted instruction?** Here it's one that was fetched, and that either didn't execute or decided no output of a committed block.
-- **Should one call of `run` be able to go on without limit?** Here it can't, since its count of cycles could overflow after weeks of slow blocks, and break rule 6. The other way is to widen `Report`'s counts, which would change their types for callers.
+- **What does `last` guess when a wrong path comes back to the block whose exit it got wrong?** Here it makes the same wrong guess again, since "the same history" is taken to leave out the turn whose exit is still awaited. The other way is to count that turn, which would change `discarded`, `fetched` and `wasted`, but not `cycles`.
+- **Does a wrong path end at a block that can only halt, or at `max_blocks`?** Here it doesn't, since its blocks execute nothing, and so can't end the run. So a run may fetch more than `max_blocks` blocks.
 
 ## Rules that always hold
 1. My block commits only when every output that it declares has a value or an empty token, and exactly one exit has fired.
 2. A block that faults or gets stuck changes none of my registers or memory.
 3. My loads and stores behave in their numbered order, wherever they stand in the block and whenever their operands arrive.
 4. A block changes only what it declares, and an output that gets an empty token stays as it was.
-5. The timing that I choose never changes what my program computes, or why it stops.
+5. The timing that I choose, with its overlap and its guesses, never changes my registers, my memory, my next block, how many blocks commit or why the run stops.
 6. No bytes that I load, and no block that I run, can crash or hang my program.
+7. No more than `in_flight` blocks are ever in flight, and no more than `issue_width` instructions start in a cycle, across all blocks.
+8. With `in_flight` at 1, under any predictor, a run's counts are the sums of its blocks' own, and `mispredicted` and `discarded` are 0.
 
 ## Other rules
 ISA.md gives the processor's rules. Beyond those:
 - Running a machine that has halted does nothing, and reports `halted`. Set `next_block` to start it again.
 - A `max_blocks` of 0 or less runs nothing. A program that halts in its last allowed block reports `halted`.
 - A `max_blocks` above `max_blocks_per_run`, which is a little over a trillion, counts as that. The run reports `block_limit` there, and another carries on.
-- A report counts only its own call of `run`.
+- A report counts only its own call of `run`, which starts at cycle 0, with nothing in flight and no history.
 - An empty image is a program with no blocks, and starting it reports `bad_start`.
