@@ -9,6 +9,9 @@ pub type PerCycle = Int where 1 <= it <= slot_count
 pub type Latency = u16 where it >= 1
 pub const max_latency: Int = u16.max_value()
 
+// A run starts at cycle 0.
+pub type Cycle = Int where it >= 0
+
 // Every instruction that isn't named here has a latency of 1.
 pub data Timing {
   fetch_width: PerCycle = 16,

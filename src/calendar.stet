@@ -1,0 +1,41 @@
+// Shares each cycle's issue width among the blocks in flight. Whoever books first is served first.
+
+import ./isa { slot_count }
+import ./timing { Cycle, PerCycle }
+
+pub type Calendar {
+  pub readonly width: PerCycle,
+  // The width that's left, in just those cycles that have a booking, since latencies can be long.
+  left: Map<Int, Room> = Map(),
+  // Nothing is booked in this cycle or any later one.
+  pub readonly end: Cycle = 0,
+}
+
+pub type Room = Int where 0 <= it <= slot_count
+
+pub fn Calendar.new(width: PerCycle) -> Calendar { Calendar { width } }
+
+// How many more instructions may start in a cycle.
+pub inline fn Calendar.room(self, cycle: Cycle) -> Room {
+  if cycle >= @end { @width } else { @left.get(cycle) else @width }
+}
+
+pub fn Calendar.first_with_room(self, from: Cycle) -> Cycle {
+  for cycle in from..@end {
+    if @room(cycle) > 0 { return cycle }
+  }
+
+  max(from, @end)
+}
+
+internal fn Calendar.book(edit self, cycle: Cycle, count: Room) {
+  require cycle < Int.max_value(), count <= @room(cycle)
+
+  @left[cycle] = @room(cycle) - count
+  @end = max(@end, cycle + 1)
+}
+
+// Drops the bookings that no block can ask about any more.
+pub fn Calendar.forget_before(edit self, cycle: Cycle) {
+  @left.retain((booked, _) => booked >= cycle)
+}
