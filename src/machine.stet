@@ -5,10 +5,11 @@ import ./ending {
   abort_of, after_commit, first_fault, first_fired, first_unaccounted, has_fired, is_complete,
   is_fatal, is_only_exit, is_output, is_unaccounted, register_after, start_of,
 }
+import ./hazards { Hazards }
 import ./isa { Register, Slot, order_count, register_count, slot_count }
 import ./mask { Mask, first, has, low_mask_has_few_slots, pop_first }
 import ./soundness { has_sound_targets, sender }
-import ./timing { Timing }
+import ./timing { Cycle, Timing }
 import ./window { Scoreboard, Window, has_true_stores, max_window_cycles, queue_has_true_bytes }
 import ./wiring { WiredBlock }
 
@@ -56,16 +57,18 @@ pub Stuck is Shown {
 // No block takes longer than this to fetch, run and commit, even at the slowest timing.
 pub const max_block_cycles = slot_count + max_window_cycles + Int(u16.max_value())
 
-// What became of one block, and what it cost.
-pub data Step { abort: Abort?, cycles: Int, executed: Int, wasted: Int }
+// What became of one block, the cycle at which it finished running, and what it cost.
+pub data Step { abort: Abort?, finish: Cycle, executed: Int, wasted: Int }
 
-// Fetches and runs one block of a program that has `block_count`, and commits it if it may.
+// Runs one block of a program that has `block_count`, from cycle `from`, and commits it if it may.
 internal inline fn Machine.step(
   edit self,
   edit window: Window,
+  edit hazards: Hazards,
   block: WiredBlock,
   block_count: Size,
   timing: Timing,
+  from: Cycle,
 ) -> Step {
   spec start = start_of(block.source, old self)
   proved require window.is_reusable()
@@ -76,7 +79,7 @@ internal inline fn Machine.step(
   claim if result.abort is none { is_complete(start) and self == after_commit(start) }
 
   // The looser bounds here are the ones that `stet add` can use to rule out an overflow in `run`.
-  claim 0 <= result.cycles <= max_block_cycles
+  claim result.finish <= max(from, old hazards.clear_from) + max_window_cycles
   claim 0 <= result.executed <= slot_count and -slot_count <= result.wasted <= slot_count
   claim 0 <= result.executed <= block.nodes.size
   claim 0 <= result.wasted <= block.nodes.size
@@ -88,22 +91,17 @@ internal inline fn Machine.step(
   }
 
   size = block.nodes.size
-  board = window.execute(block, @registers, @memory, timing)
-  cycles = size.ceil_div(timing.fetch_width) + board.cycle
+  board = window.execute(edit hazards, block, @registers, @memory, timing, from)
   executed = board.executed(block).count_ones()
   proof low_mask_has_few_slots(board.executed(block), size)
   match judge(block, board, window, block_count) {
-    :abort(abort) => Step { abort, cycles, executed, wasted: size }
+    :abort(abort) => Step { abort, finish: board.cycle, executed, wasted: size }
     :commit(next_block, useful) => {
       proof low_mask_has_few_slots(useful, size)
       proof only_complete_blocks_commit(block, board.start, block_count)
       @commit(block, board, window, next_block)
-      Step {
-        abort: none,
-        cycles: cycles + timing.commit,
-        executed,
-        wasted: size - useful.count_ones(),
-      }
+      hazards.note_completion(block, board.empty)
+      Step { abort: none, finish: board.cycle, executed, wasted: size - useful.count_ones() }
     }
   }
 }

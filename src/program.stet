@@ -3,8 +3,10 @@
 import ./binary { Damaged }
 import ./checker { Flaw, check_block }
 import ./ending { abort_of, after_commit, is_complete, start_of }
+import ./hazards { Hazards }
 import ./isa { Block, slot_count }
 import ./machine { Fault, Machine, Stuck, max_block_cycles }
+import ./pipeline { Pipeline }
 import ./soundness { is_acceptable }
 import ./timing { Timing }
 import ./window { Window }
@@ -105,6 +107,7 @@ pub fn Program.run(
 
   limit = min(max_blocks, max_blocks_per_run)
   var window = Window.new(), report = Report { stop: :halted }
+  var pipeline = Pipeline.new(timing), hazards = Hazards.new(timing)
   while machine.next_block is some(number) {
     decreases max(max_blocks, 0) - report.committed
     invariant 0 <= report.committed <= max(limit, 0)
@@ -124,8 +127,10 @@ pub fn Program.run(
     block = @blocks.get(number) else return Report { ..report, stop: :bad_start }
     if report.committed >= limit { return Report { ..report, stop: :block_limit } }
 
-    step = machine.step(edit window, block, @blocks.size, timing)
-    report.cycles += step.cycles
+    pipeline.fetch(@blocks, number, hazards)
+    step = machine.step(edit window, edit hazards, block, @blocks.size, timing, pipeline.fetch_end)
+    pipeline.retire(step.finish, commits: step.abort is none)
+    report.cycles = pipeline.end
     report.fetched += block.nodes.size
     report.executed += step.executed
     report.wasted += step.wasted

@@ -9,6 +9,10 @@ pub type PerCycle = Int where 1 <= it <= slot_count
 pub type Latency = u16 where it >= 1
 pub const max_latency: Int = u16.max_value()
 
+// A number of blocks that may be in flight at once.
+pub type InFlight = Int where 1 <= it <= max_in_flight
+pub const max_in_flight = 8
+
 // A run starts at cycle 0.
 pub type Cycle = Int where it >= 0
 
@@ -21,4 +25,5 @@ pub data Timing {
   divide: Latency = 12,
   load: Latency = 2,
   commit: u16 = 1,
+  in_flight: InFlight = 1,
 }

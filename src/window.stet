@@ -6,11 +6,12 @@ import ./dataflow {
   Signal, Start, Word, is_canceled, nothing_more_comes, received, sent_by, signals_are_settled,
   signals_suit_their_slots, stores_are_settled, width_of, word_has_bytes,
 }
+import ./hazards { Hazards }
 import ./isa { Block, Slot, Target, order_count, register_count, slot_count }
 import ./mask { Mask, bit, has, is_below, mask_has_a_slot, pop_first }
 import ./soundness { expects, is_sound, sender, store_slot }
 import ./store_queue { Span, Store, StoreQueue, Width }
-import ./timing { Latency, Timing, max_latency }
+import ./timing { Cycle, Latency, Timing, max_latency }
 import ./wiring { Node, Sender, WiredBlock, no_sender }
 
 part proofs/issue, proofs/window
@@ -19,7 +20,7 @@ part proofs/issue, proofs/window
 // Its loop counts them so that importers can see that it ends, without proving any claim.
 const max_passes = 2 * slot_count
 
-// A pass waits for no longer than the longest latency.
+// Once older blocks are out of its way, a pass waits for no longer than the longest latency.
 pub const max_window_cycles = max_passes * max_latency
 
 // What an instruction has sent. Its consumers read it from here, so it's never copied.
@@ -50,7 +51,7 @@ pub data Scoreboard {
   empty: Mask = 0,
   // It divided by zero, or was given a bad address.
   faulted: Mask = 0,
-  cycle: Int = 0,
+  cycle: Cycle,
 }
 
 // Room for one block's work. A token is left over from an earlier block until its slot is issued or
@@ -66,12 +67,15 @@ pub fn Window.new() -> Window {
   Window { tokens: [Token {}; slot_count + 1], due: [0; slot_count], stores: StoreQueue.new() }
 }
 
+// Runs a block whose fetch ends at cycle `from`.
 internal inline fn Window.execute(
   edit self,
+  edit hazards: Hazards,
   block: WiredBlock,
   registers: [Int; register_count],
   memory: [u8],
   timing: Timing,
+  from: Cycle,
 ) -> Scoreboard {
   proved require @is_reusable()
   claim @is_reusable()
@@ -95,12 +99,14 @@ internal inline fn Window.execute(
   claim 0 <= result.cycle <= max_window_cycles
 
   @stores.clear()
+  hazards.note_beginning(from)
   var board = Scoreboard {
     start: proof_only(Start { block: block.source, registers, memory }),
     waiting: block.all,
     lacks_left: block.takes_left,
     lacks_right: block.takes_right,
     lacks_predicate: block.if_true | block.if_false,
+    cycle: from,
   }
 
   for pass in 0..max_passes {
@@ -111,10 +117,17 @@ internal inline fn Window.execute(
 
     if block.outputs & ~board.arrived == 0 { break }
 
+    var ready = board.ready(), room: Int = timing.issue_width
+    if board.cycle < hazards.clear_from {
+      board.cycle = @end_of_stall(board, block, hazards)
+      ready = hazards.released(block, ready, board.cycle)
+      room = hazards.calendar.room(board.cycle)
+    }
+
     // A cycle acts on how things stood when it began, though the board changes as it goes.
     arrived = board.arrived
     waiting = board.waiting
-    var canceled = waiting & board.doomed, ready = board.ready()
+    var canceled = waiting & board.doomed
     spec began = board
     prove every slot in 0..slot_count {
       not has_bit(ready, slot) or is_ready(began.start, arrived, slot)
@@ -131,7 +144,7 @@ internal inline fn Window.execute(
       @cancel(edit board, block, slot, arrived)
     }
 
-    var room: Int = timing.issue_width
+    spared = board.waiting
     while ready != 0 and room > 0 {
       invariant @is_consistent(board, block) and board.is_partway_from(began, ready)
       invariant @is_due_by(board.in_flight, (pass + 1) * max_latency)
@@ -145,6 +158,8 @@ internal inline fn Window.execute(
       room -= 1
     }
 
+    hazards.note_starts(spared & ~board.waiting, board.cycle)
+
     // An idle block is stuck, unless a token is still to come.
     is_idle = board.waiting == waiting
     if is_idle and board.in_flight == 0 {
@@ -153,10 +168,27 @@ internal inline fn Window.execute(
     }
 
     @advance(edit board, block, is_idle)
+    hazards.note_arrivals(block.outputs & board.arrived & ~arrived, board.cycle)
     proof progress_uses_a_move(board, began)
   }
 
   board
+}
+
+// Returns the first cycle in which older blocks let this one start an instruction. If it has one to
+// cancel, or a token that arrives by then, that comes first, so this returns the present cycle.
+inline fn Window.end_of_stall(
+  self,
+  board: Scoreboard,
+  block: WiredBlock,
+  hazards: Hazards,
+) -> Cycle {
+  if board.waiting & board.doomed != 0 { return board.cycle }
+
+  slot = hazards.first_released(block, board.ready(), board.arrived) else return board.cycle
+  opening = hazards.calendar.first_with_room(max(board.cycle, hazards.release(block.nodes[slot])))
+  lands_first = board.in_flight != 0 and @due[@next_to_arrive(board.in_flight)] <= opening
+  if lands_first { board.cycle } else { opening }
 }
 
 inline fn Scoreboard.ready(self) -> Mask {

@@ -6,8 +6,8 @@ import ./wiring { wire }
 fn board_after(source: Str, timing: Timing = Timing {}) -> Scoreboard {
   block = assemble("block a " + source.replace(",", "\n"))[0]
   check_block(block, 1)
-  var window = Window.new()
-  window.execute(wire(block), [0; register_count], [0; 8], timing)
+  var window = Window.new(), hazards = Hazards.new(timing)
+  window.execute(edit hazards, wire(block), [0; register_count], [0; 8], timing, from: 0)
 }
 
 test "an instruction issues when its operands arrive, wherever it stands" {

@@ -40,6 +40,7 @@ pub type WiredBlock {
   pub readonly if_true: Mask,
   pub readonly if_false: Mask,
   pub readonly merges: Mask,
+  pub readonly stores: Mask,
   pub readonly exits: Mask,
   // The exits, the stores, and the instructions that send to a register.
   pub readonly outputs: Mask,
@@ -94,6 +95,7 @@ internal fn wire(block: Block) -> WiredBlock {
     if_true: slots_where(code, instruction => instruction.condition == :if_true),
     if_false: slots_where(code, instruction => instruction.condition == :if_false),
     merges: slots_where(code, instruction => instruction.opcode == :merge),
+    stores: slots_where(code, instruction => instruction.opcode.kind == :store),
     exits: slots_where(code, instruction => instruction.is_exit()),
     outputs: slots_where(code, instruction => instruction.is_output()),
   }

@@ -1,8 +1,8 @@
 // Blocks at the format's limits, which random ones seldom reach.
 
 import blockproc {
-  Block, Instruction, Instructions, Latency, Machine, PerCycle, Program, Report, Timing, assemble,
-  encode,
+  Block, InFlight, Instruction, Instructions, Latency, Machine, PerCycle, Program, Report, Timing,
+  assemble, encode,
 }
 
 const slowest = Timing { fetch_width: 1, issue_width: 1, divide: 65_535, commit: 65_535 }
@@ -64,4 +64,5 @@ test "the longest run of the slowest blocks can be counted" {
 test "a caller can test whether a number fits in a timing" {
   expect [0, 1, 64, 65].filter_map(width => PerCycle.of(width)) == [1, 64]
   expect [0, 1, 65_535, 65_536].filter_map(cycles => Latency.of(cycles)) == [1, 65_535]
+  expect [0, 1, 8, 9].filter_map(blocks => InFlight.of(blocks)) == [1, 8]
 }

@@ -1,0 +1,112 @@
+// Blocks that overlap, worked by hand. In these programs, `|` stands for a line break.
+
+import blockproc { Machine, Program, Report, Timing, assemble }
+
+fn run(source: Str, edit machine: Machine, timing: Timing, max_blocks: Int = 1000) -> Report {
+  Program.new(assemble(source.replace("|", "\n"))).run(edit machine, max_blocks, timing)
+}
+
+fn machine_with(r1: Int = 0, r2: Int = 0, bytes: Size = 0) -> Machine {
+  var machine = Machine { memory: List.filled(bytes, u8(0)) }
+  machine.registers[1] = r1
+  machine.registers[2] = r2
+  machine
+}
+
+fn counts(report: Report) -> List<Int> {
+  [report.committed, report.cycles, report.fetched, report.executed, report.wasted]
+}
+
+const countdown = """
+  block a writes r1 | read r1 -> n.left | n: sub #1 -> r1 c.left
+  c: ne #0 -> j.predicate h.predicate | j: jump a if_true | h: halt if_false
+  """
+
+fn count_down(timing: Timing) -> Report {
+  var machine = machine_with(r1: 4)
+  report = run(countdown, edit machine, timing)
+  expect report.stop == :halted and machine.registers[1] == 0
+  report
+}
+
+test "a block is fetched while the one before it commits" {
+  expect counts(count_down(Timing {})) == [4, 24, 20, 16, 4]
+  expect counts(count_down(Timing { in_flight: 4 })) == [4, 21, 20, 16, 4]
+}
+
+const maybe_overwritten = """
+  block a writes r1 | constant #84 -> d.left | d: div #2 -> r1 | jump b
+  block b writes r1 | read r2 -> k.predicate | k: constant #5 if_true -> r1 | jump c
+  block c writes r3 | read r1 -> m.left | m: mul #2 -> r3 | halt
+  """
+
+test "a read behind an empty token waits for the block before that" {
+  var machine = Machine {}
+  report = run(maybe_overwritten, edit machine, Timing { in_flight: 4 })
+  expect report.stop == :halted and machine.registers[1..4] == [42, 0, 84]
+  expect counts(report) == [3, 19, 9, 8, 1]
+}
+
+test "a read behind a value waits for nothing older" {
+  var machine = machine_with(r2: 1)
+  report = run(maybe_overwritten, edit machine, Timing { in_flight: 4 })
+  expect report.stop == :halted and machine.registers[1..4] == [5, 1, 10]
+  expect counts(report) == [3, 17, 9, 9, 0]
+}
+
+const slow_store = """
+  block a stores 0 | constant #84 -> d.left | d: div #2 -> s.right | read r1 -> s.left
+  s: store8 | jump b
+  block b writes r2 | constant #0 -> l.left | l: load8 -> r2 | halt
+  """
+
+test "a load waits for an older block's store, whatever its address" {
+  (address, memory): (Int, [u8; 2]) = each((0, [42, 0]), (1, [0, 42]))
+  var machine = machine_with(r1: address, bytes: 2)
+  report = run(slow_store, edit machine, Timing { in_flight: 2 })
+  expect report.stop == :halted and machine.memory == memory and machine.registers[2] == memory[0]
+  expect counts(report) == [2, 18, 8, 8, 0]
+}
+
+test "nothing is counted behind a block that faults" {
+  var machine = machine_with(r1: 2, bytes: 2)
+  report = run(slow_store, edit machine, Timing { in_flight: 2 })
+  expect report.stop == :faulted(:bad_address(3, 2)) and machine == machine_with(r1: 2, bytes: 2)
+  expect counts(report) == [0, 15, 5, 5, 5]
+}
+
+// This block's r1 arrives at cycle 14, and its commit ends at 15.
+const slow_write = "block a writes r1 | constant #84 -> d.left | d: div #2 -> r1 | jump b |"
+
+test "an older block still commits when a younger one faults first" {
+  source = slow_write + "block b writes r2 | constant #1 -> d.left | d: div #0 -> r2 | halt"
+  var machine = Machine {}
+  report = run(source, edit machine, Timing { in_flight: 2 })
+  expect report.stop == :faulted(:division_by_zero(1))
+  expect machine == Machine { ..machine_with(r1: 42), next_block: 1 }
+  expect counts(report) == [1, 15, 6, 6, 3]
+}
+
+test "a read that's waiting for an older block is canceled without delay" {
+  source = slow_write + """
+    block b writes r2 | constant #0 -> r.predicate | r: read r1 if_true -> m.left
+    m: move -> n.left | n: move -> r2 | halt
+    """
+  var machine = Machine {}
+  expect counts(run(source, edit machine, Timing { in_flight: 2 })) == [2, 16, 8, 5, 3]
+}
+
+test "a complete block doesn't start a read that was waiting" {
+  var machine = Machine {}
+  report = run(slow_write + "block b | read r1 | halt", edit machine, Timing { in_flight: 2 })
+  expect counts(report) == [2, 16, 5, 4, 1]
+}
+
+test "a block isn't stuck until what it waits for in older blocks has come" {
+  source = slow_write + """
+    block b writes r2 | read r1 -> m.left | m: mul #2 -> c.left | c: add -> c.right r2 | halt
+    """
+  var machine = Machine {}
+  report = run(source, edit machine, Timing { in_flight: 2 })
+  expect report.stop == :stuck(:unaccounted(2)) and counts(report) == [1, 18, 7, 6, 4]
+}
