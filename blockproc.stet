@@ -38,6 +38,7 @@ pub type Timing = timing.Timing
 pub type PerCycle = timing.PerCycle
 pub type Latency = timing.Latency
 pub type InFlight = timing.InFlight
+pub type Predictor = timing.Predictor
 pub const max_blocks_per_run: Int = program.max_blocks_per_run
 
 // Why they may be refused.

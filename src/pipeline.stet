@@ -8,7 +8,10 @@ import ./wiring { WiredBlock }
 pub type Pipeline {
   timing: Timing,
   frames: Frames,
-  // The youngest block, and its frame.
+  // The block that really followed each, on its latest turn. It's a Map so that a short run of a
+  // large program needn't make room for every block.
+  history: Map<Size, Size> = Map(),
+  // The youngest block on the right path, and its frame.
   youngest: Size? = none,
   frame: Frame = 0,
   pub readonly fetch_end: Cycle = 0,
@@ -20,19 +23,63 @@ pub fn Pipeline.new(timing: Timing) -> Pipeline {
   Pipeline { timing, frames: Frames.new(timing.in_flight) }
 }
 
-// Fetches the block that really comes next.
-internal inline fn Pipeline.fetch(edit self, blocks: [WiredBlock], number: Size, hazards: Hazards) {
+// Fetches the block that really comes next. If a wrong guess came first, it returns the number of
+// instructions that were discarded. The guess is only played out now that there's a next block, so
+// there's never one behind the block that ends a run.
+internal inline fn Pipeline.fetch(
+  edit self,
+  blocks: [WiredBlock],
+  number: Size,
+  hazards: Hazards,
+) -> Int? {
   frame = @frames.after(@frame)
-  var start = max(@fetch_end, @frames.free_from[frame])
+  var start = max(@fetch_end, @frames.free_from[frame]), discarded: Int? = none
 
-  // A block that's alone in flight has left before the next can be fetched.
+  // A block that's alone in flight has left before the next can be fetched, so it needs no guess.
   if @timing.in_flight > 1 and @youngest is some(youngest) {
-    start = max(start, hazards.last_arrival(blocks[youngest].exits))
+    known = hazards.last_arrival(blocks[youngest].exits)
+    match @timing.predictor {
+      :perfect => {}
+      :wait => start = max(start, known)
+      :last => {
+        if start < known and @guess(youngest) != number {
+          discarded = @fetch_wrong_path(blocks, youngest, known)
+          start = known
+        }
+
+        @history[youngest] = number
+      }
+    }
   }
 
   @youngest = number
   @frame = frame
   @fetch_end = start + @fetch_cycles(blocks[number])
+  discarded
+}
+
+fn Pipeline.guess(self, number: Size) -> Int {
+  if @history.get(number) is some(follower) { follower } else { number + 1 }
+}
+
+// Follows the guesses behind the youngest block until its exit is `known`, and returns how many
+// instructions their blocks have.
+fn Pipeline.fetch_wrong_path(edit self, blocks: [WiredBlock], youngest: Size, known: Cycle) -> Int {
+  var number = youngest, frame = @frame, fetch_end = @fetch_end, discarded = 0
+  for _ in 1..@timing.in_flight {
+    frame = @frames.after(frame)
+    start = max(fetch_end, @frames.free_from[frame])
+    if start >= known { break }
+
+    guess = @guess(number)
+    block = blocks.get(guess) else break
+    @frames.hold(frame, known)
+    number = guess
+    fetch_end = start + @fetch_cycles(block)
+    discarded += block.nodes.size
+  }
+
+  discarded
 }
 
 inline fn Pipeline.fetch_cycles(self, block: WiredBlock) -> Int {

@@ -45,8 +45,7 @@ pub Stop is Shown {
   }
 }
 
-// Apart from `committed`, which counts blocks, the counts include a block that faulted or got
-// stuck.
+// The counts of cycles and of instructions include a block that faulted or got stuck.
 pub data Report {
   stop: Stop,
   committed: Int = 0,
@@ -55,6 +54,10 @@ pub data Report {
   executed: Int = 0,
   // The fetched instructions that didn't execute, or decided no output of a committed block.
   wasted: Int = 0,
+  // The exits that were guessed wrong.
+  mispredicted: Int = 0,
+  // The instructions of the blocks behind those guesses, which count as fetched and wasted too.
+  discarded: Int = 0,
 }
 
 // Checks the blocks, and fails at the first flaw.
@@ -127,7 +130,13 @@ pub fn Program.run(
     block = @blocks.get(number) else return Report { ..report, stop: :bad_start }
     if report.committed >= limit { return Report { ..report, stop: :block_limit } }
 
-    pipeline.fetch(@blocks, number, hazards)
+    if pipeline.fetch(@blocks, number, hazards) is some(discarded) {
+      report.mispredicted += 1
+      report.discarded += discarded
+      report.fetched += discarded
+      report.wasted += discarded
+    }
+
     step = machine.step(edit window, edit hazards, block, @blocks.size, timing, pipeline.fetch_end)
     pipeline.retire(step.finish, commits: step.abort is none)
     report.cycles = pipeline.end

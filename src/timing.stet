@@ -13,6 +13,15 @@ pub const max_latency: Int = u16.max_value()
 pub type InFlight = Int where 1 <= it <= max_in_flight
 pub const max_in_flight = 8
 
+// What's fetched behind a block whose exit isn't known yet.
+pub type Predictor =
+  // The block that followed it on its previous turn, or with no such turn, the next by number.
+  | last
+  // The right block.
+  | perfect
+  // Nothing.
+  | wait
+
 // A run starts at cycle 0.
 pub type Cycle = Int where it >= 0
 
@@ -26,4 +35,5 @@ pub data Timing {
   load: Latency = 2,
   commit: u16 = 1,
   in_flight: InFlight = 1,
+  predictor: Predictor = :last,
 }

@@ -7,5 +7,6 @@ test "the defaults are the ones that ISA.md gives" {
     load: 2,
     commit: 1,
     in_flight: 1,
+    predictor: :last,
   }
 }

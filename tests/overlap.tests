@@ -1,6 +1,6 @@
 // Blocks that overlap, worked by hand. In these programs, `|` stands for a line break.
 
-import blockproc { Machine, Program, Report, Timing, assemble }
+import blockproc { Machine, Predictor, Program, Report, Timing, assemble }
 
 fn run(source: Str, edit machine: Machine, timing: Timing, max_blocks: Int = 1000) -> Report {
   Program.new(assemble(source.replace("|", "\n"))).run(edit machine, max_blocks, timing)
@@ -14,7 +14,15 @@ fn machine_with(r1: Int = 0, r2: Int = 0, bytes: Size = 0) -> Machine {
 }
 
 fn counts(report: Report) -> List<Int> {
-  [report.committed, report.cycles, report.fetched, report.executed, report.wasted]
+  [
+    report.committed,
+    report.cycles,
+    report.fetched,
+    report.executed,
+    report.wasted,
+    report.mispredicted,
+    report.discarded,
+  ]
 }
 
 const countdown = """
@@ -29,9 +37,68 @@ fn count_down(timing: Timing) -> Report {
   report
 }
 
-test "a block is fetched while the one before it commits" {
-  expect counts(count_down(Timing {})) == [4, 24, 20, 16, 4]
-  expect counts(count_down(Timing { in_flight: 4 })) == [4, 21, 20, 16, 4]
+test "a block that's alone in flight needs no guess" {
+  expect counts(count_down(Timing { predictor: each(Predictor.all) })) == [4, 24, 20, 16, 4, 0, 0]
+}
+
+test "each predictor on a steady loop" {
+  expect counts(count_down(Timing { in_flight: 4, predictor: :wait })) == [4, 21, 20, 16, 4, 0, 0]
+  expect counts(count_down(Timing { in_flight: 4, predictor: :perfect }))
+    == [4, 12, 20, 16, 4, 0, 0]
+  expect counts(count_down(Timing { in_flight: 4, predictor: :last })) == [4, 15, 20, 16, 4, 1, 0]
+}
+
+test "fewer blocks in flight, or less width to share, slow the loop" {
+  expect count_down(Timing { in_flight: 2, predictor: :perfect }).cycles == 14
+  expect count_down(Timing { in_flight: 4, issue_width: 1, predictor: :perfect }).cycles == 18
+}
+
+test "a run that carries on has no history" {
+  var machine = machine_with(r1: 4)
+  first = run(countdown, edit machine, Timing { in_flight: 4 }, max_blocks: 2)
+  expect first.stop == :block_limit and machine.registers[1] == 2
+  expect counts(first) == [2, 11, 10, 8, 2, 1, 0]
+
+  second = run(countdown, edit machine, Timing { in_flight: 4 }, max_blocks: 2)
+  expect second.stop == :halted and machine.registers[1] == 0 and counts(second) == counts(first)
+}
+
+const slow_jump = """
+  block a | constant #3 -> d.left | d: div #1 -> j.left | j: jump
+  block b writes r1 stores 0 | constant #7 -> r1 s.right | constant #0 -> s.left | s: store8 | jump c
+  block c writes r2 | constant #99 -> l.left | l: load8 -> r2 | halt
+  block d | halt
+  """
+
+fn jump_slowly(timing: Timing, max_blocks: Int = 1000) -> List<Int> {
+  var machine = machine_with(bytes: 1)
+  report = run(slow_jump, edit machine, timing, max_blocks)
+  expect report.stop == :halted and machine == Machine { memory: [0], next_block: none }
+  counts(report)
+}
+
+test "a wrong path is fetched as far as there's room, and changes nothing" {
+  expect jump_slowly(Timing { in_flight: 1 }) == [2, 19, 4, 4, 0, 0, 0]
+  expect jump_slowly(Timing { in_flight: 2 }) == [2, 18, 8, 4, 4, 1, 4]
+  expect jump_slowly(Timing { in_flight: 3 }) == [2, 18, 11, 4, 7, 1, 7]
+  expect jump_slowly(Timing { in_flight: 8 }) == [2, 18, 12, 4, 8, 1, 8]
+}
+
+test "a wrong path doesn't count toward max_blocks" {
+  expect jump_slowly(Timing { in_flight: 8 }, max_blocks: 2) == [2, 18, 12, 4, 8, 1, 8]
+}
+
+test "a block is discarded whole if its fetch began before the exit was known" {
+  // Block c's fetch could begin at cycle 7. The exit is known at 7, and then at 8.
+  expect jump_slowly(Timing { in_flight: 8, fetch_width: 1, divide: 2 }) == [2, 10, 8, 4, 4, 1, 4]
+  expect jump_slowly(Timing { in_flight: 8, fetch_width: 1, divide: 3 }) == [2, 11, 11, 4, 7, 1, 7]
+}
+
+test "a wrong path that comes back to the same block makes the same guess" {
+  // Block b is discarded behind the first turn, and three more turns behind the second.
+  source = countdown.replace("halt if_false", "jump b if_false") + "| block b | halt"
+  var machine = machine_with(r1: 2)
+  expect counts(run(source, edit machine, Timing { in_flight: 4 })) == [3, 13, 27, 9, 18, 2, 16]
 }
 
 const maybe_overwritten = """
@@ -44,14 +111,14 @@ test "a read behind an empty token waits for the block before that" {
   var machine = Machine {}
   report = run(maybe_overwritten, edit machine, Timing { in_flight: 4 })
   expect report.stop == :halted and machine.registers[1..4] == [42, 0, 84]
-  expect counts(report) == [3, 19, 9, 8, 1]
+  expect counts(report) == [3, 19, 9, 8, 1, 0, 0]
 }
 
 test "a read behind a value waits for nothing older" {
   var machine = machine_with(r2: 1)
   report = run(maybe_overwritten, edit machine, Timing { in_flight: 4 })
   expect report.stop == :halted and machine.registers[1..4] == [5, 1, 10]
-  expect counts(report) == [3, 17, 9, 9, 0]
+  expect counts(report) == [3, 17, 9, 9, 0, 0, 0]
 }
 
 const slow_store = """
@@ -65,14 +132,14 @@ test "a load waits for an older block's store, whatever its address" {
   var machine = machine_with(r1: address, bytes: 2)
   report = run(slow_store, edit machine, Timing { in_flight: 2 })
   expect report.stop == :halted and machine.memory == memory and machine.registers[2] == memory[0]
-  expect counts(report) == [2, 18, 8, 8, 0]
+  expect counts(report) == [2, 18, 8, 8, 0, 0, 0]
 }
 
 test "nothing is counted behind a block that faults" {
   var machine = machine_with(r1: 2, bytes: 2)
   report = run(slow_store, edit machine, Timing { in_flight: 2 })
   expect report.stop == :faulted(:bad_address(3, 2)) and machine == machine_with(r1: 2, bytes: 2)
-  expect counts(report) == [0, 15, 5, 5, 5]
+  expect counts(report) == [0, 15, 5, 5, 5, 0, 0]
 }
 
 // This block's r1 arrives at cycle 14, and its commit ends at 15.
@@ -84,7 +151,7 @@ test "an older block still commits when a younger one faults first" {
   report = run(source, edit machine, Timing { in_flight: 2 })
   expect report.stop == :faulted(:division_by_zero(1))
   expect machine == Machine { ..machine_with(r1: 42), next_block: 1 }
-  expect counts(report) == [1, 15, 6, 6, 3]
+  expect counts(report) == [1, 15, 6, 6, 3, 0, 0]
 }
 
 test "a read that's waiting for an older block is canceled without delay" {
@@ -93,13 +160,13 @@ test "a read that's waiting for an older block is canceled without delay" {
     m: move -> n.left | n: move -> r2 | halt
     """
   var machine = Machine {}
-  expect counts(run(source, edit machine, Timing { in_flight: 2 })) == [2, 16, 8, 5, 3]
+  expect counts(run(source, edit machine, Timing { in_flight: 2 })) == [2, 16, 8, 5, 3, 0, 0]
 }
 
 test "a complete block doesn't start a read that was waiting" {
   var machine = Machine {}
   report = run(slow_write + "block b | read r1 | halt", edit machine, Timing { in_flight: 2 })
-  expect counts(report) == [2, 16, 5, 4, 1]
+  expect counts(report) == [2, 16, 5, 4, 1, 0, 0]
 }
 
 test "a block isn't stuck until what it waits for in older blocks has come" {
@@ -108,5 +175,5 @@ test "a block isn't stuck until what it waits for in older blocks has come" {
     """
   var machine = Machine {}
   report = run(source, edit machine, Timing { in_flight: 2 })
-  expect report.stop == :stuck(:unaccounted(2)) and counts(report) == [1, 18, 7, 6, 4]
+  expect report.stop == :stuck(:unaccounted(2)) and counts(report) == [1, 18, 7, 6, 4, 0, 0]
 }
