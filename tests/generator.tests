@@ -1,6 +1,6 @@
 // Makes random blocks that pass the checker. Most commit, and the rest fail in every possible way.
 
-import blockproc { Block, Condition, Instruction, Machine, Opcode, Target, Timing }
+import blockproc { Block, Condition, Instruction, Machine, Opcode, Predictor, Target, Timing }
 import random { Rng }
 
 // Small numbers make good addresses, and are often 0, so predicates go both ways.
@@ -19,6 +19,7 @@ pub fn random_machine(edit rng: Rng) -> Machine {
   machine
 }
 
+// This has one block in flight.
 pub fn random_timing(edit rng: Rng) -> Timing {
   Timing {
     fetch_width: rng.between(1, 64),
@@ -30,9 +31,20 @@ pub fn random_timing(edit rng: Rng) -> Timing {
   }
 }
 
-pub fn random_block(edit rng: Rng, block_count: Int) -> Block {
-  var draft = Draft { rng: random.new(rng.next()) }
-  size = rng.between(2, 54)
+pub fn random_overlap(edit rng: Rng) -> Timing {
+  timing = random_timing(edit rng)
+  Timing { ..timing, in_flight: rng.between(1, 8), predictor: Predictor.all[rng.below(3)] }
+}
+
+// With fewer registers, blocks depend on each other more often.
+pub fn random_block(
+  edit rng: Rng,
+  block_count: Int,
+  max_work: Int = 54,
+  registers: Int = 32,
+) -> Block {
+  var draft = Draft { rng: random.new(rng.next()), registers }
+  size = rng.between(2, max_work)
   while draft.code.size < size { draft.add_work() }
   draft.add_exits(block_count)
   if rng.chance(0.2) {
@@ -44,6 +56,7 @@ pub fn random_block(edit rng: Rng, block_count: Int) -> Block {
 
 data Draft {
   rng: Rng,
+  registers: Int,
   code: List<Instruction> = [],
   writes: u32 = 0,
   stores: u32 = 0,
@@ -68,7 +81,7 @@ fn Draft.add_work(edit self) {
   if opcode.kind == :store { @stores |= u32(1) << instruction.order }
 
   slot = @add(instruction)
-  register = @rng.below(32)
+  register = @rng.below(@registers)
   can_write = opcode.kind != :store and @code[slot].targets.has(:nowhere)
   if can_write and @rng.chance(0.5) and (@writes >> register) & 1 == 0 {
     @writes |= u32(1) << register
@@ -137,7 +150,7 @@ fn Draft.pick_sender(edit self, new_chance: F64, excluded: Int?) -> Int {
 fn Draft.add_source(edit self) -> Int {
   @code.push(
     if @rng.chance(0.5) {
-      Instruction { opcode: :read, immediate: i32(@rng.below(32)) }
+      Instruction { opcode: :read, immediate: i32(@rng.below(@registers)) }
     } else {
       Instruction { opcode: :constant, immediate: i32.wrap(random_number(edit @rng)) }
     }

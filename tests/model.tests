@@ -4,13 +4,13 @@
 import blockproc { Block, Fault, Instruction, Machine, Opcode, Report, Slot, Stop, Target, Timing }
 
 // A faulty token has the fault of the lowest slot that it depends on.
-type Content = value(Int) | empty | faulty(Slot, Fault)
+pub type Content = value(Int) | empty | faulty(Slot, Fault)
 
 // `causes` has the executed instructions that decided the token.
-data Token { content: Content, causes: Set<Int> }
+pub data Token { content: Content, causes: Set<Int> }
 
 // One attempt at a block.
-data Attempt {
+pub data Attempt {
   block: Block,
   before: Machine,
   // For each instruction that has issued or been canceled, its token and when that arrives.
@@ -20,6 +20,7 @@ data Attempt {
   executed: Int = 0,
 }
 
+// Runs one block at a time, whatever `in_flight` is. overlap_model.tests has the rest.
 pub fn run(blocks: [Block], edit machine: Machine, max_blocks: Int, timing: Timing) -> Report {
   var report = Report { stop: :halted }
   while machine.next_block is some(number) {
@@ -38,7 +39,7 @@ pub fn run(blocks: [Block], edit machine: Machine, max_blocks: Int, timing: Timi
     machine = attempt.after()
     report.committed += 1
     report.cycles += timing.commit
-    report.wasted += size - all_causes(attempt.output_tokens()).size
+    report.wasted += size - attempt.useful()
   }
 
   report
@@ -46,6 +47,19 @@ pub fn run(blocks: [Block], edit machine: Machine, max_blocks: Int, timing: Timi
 
 // Runs a cycle. Returns false if nothing has happened, and nothing will.
 fn Attempt.tick(edit self, timing: Timing) -> Bool {
+  _ = @start(timing, timing.issue_width, _ => false)
+  if not @awaits_token() { return false }
+  @advance()
+  true
+}
+
+// Cancels what it can, and issues up to `room` instructions. Returns how many it issued.
+pub fn Attempt.start(
+  edit self,
+  timing: Timing,
+  room: Int,
+  is_held: fn(Instruction) -> Bool,
+) -> Int {
   var issued = 0
   for slot, instruction in @block.instructions {
     if @sent.has(slot) { continue }
@@ -59,7 +73,8 @@ fn Attempt.tick(edit self, timing: Timing) -> Bool {
       @sent[slot] = (Token { content: :empty, causes }, @cycle + 1)
     } else if tokens.size == inputs.size
         and not @awaits_store(instruction)
-        and issued < timing.issue_width {
+        and not is_held(instruction)
+        and issued < room {
       token = @execute(slot)
       wait = if token.content is :value(_) { latency(instruction.opcode, timing) } else { 1 }
       @sent[slot] = (token, @cycle + wait)
@@ -67,15 +82,18 @@ fn Attempt.tick(edit self, timing: Timing) -> Bool {
     }
   }
 
-  if @sent.all((slot, _) => @has_arrived(slot)) { return false }
   @executed += issued
+  issued
+}
+
+pub fn Attempt.awaits_token(self) -> Bool { not @sent.all((slot, _) => @has_arrived(slot)) }
+
+pub fn Attempt.advance(edit self) {
   @cycle += 1
   for slot, (token, due) in @sent {
     if due != @cycle { continue }
     for target in @block.instructions[slot].targets { @received[target] = token }
   }
-
-  true
 }
 
 // In a checked block, an instruction's inputs are the ones that something sends to.
@@ -93,11 +111,11 @@ fn cancels(instruction: Instruction, input: Target, content: Content) -> Bool {
   }
 }
 
-fn Attempt.has_arrived(self, slot: Int) -> Bool {
+pub fn Attempt.has_arrived(self, slot: Int) -> Bool {
   @sent.get(slot) is some((_, due)) and due <= @cycle
 }
 
-fn Attempt.slots(self, passes: fn(Instruction) -> Bool) -> List<Int> {
+pub fn Attempt.slots(self, passes: fn(Instruction) -> Bool) -> List<Int> {
   List
     .filled_by(@block.instructions.size, slot => slot)
     .filter(slot => passes(@block.instructions[slot]))
@@ -220,9 +238,11 @@ fn Attempt.outputs(self) -> List<Int> {
   })
 }
 
-fn Attempt.unaccounted(self) -> Int? { @outputs().first_where(slot => not @has_arrived(slot)) }
+pub fn Attempt.unaccounted(self) -> Int? { @outputs().first_where(slot => not @has_arrived(slot)) }
 
 fn Attempt.output_tokens(self) -> List<Token> { @outputs().map(slot => @sent[slot].0) }
+
+pub fn Attempt.useful(self) -> Int { all_causes(@output_tokens()).size }
 
 fn Attempt.fired_exits(self) -> List<Int> {
   @slots(instruction => instruction.opcode is :jump | :halt)
@@ -237,7 +257,7 @@ fn Attempt.destination(self, exit: Int) -> Int? {
   }
 }
 
-fn Attempt.trouble(self, block_count: Int) -> Stop? {
+pub fn Attempt.trouble(self, block_count: Int) -> Stop? {
   if @unaccounted() is some(slot) { return :stuck(:unaccounted(slot)) }
   if first_fault(@output_tokens()) is some(:faulty(_, fault)) { return :faulted(fault) }
   exits = @fired_exits()
@@ -247,7 +267,7 @@ fn Attempt.trouble(self, block_count: Int) -> Stop? {
   if block < 0 or block >= block_count { :faulted(:bad_jump(exits[0], block)) } else { none }
 }
 
-fn Attempt.after(self) -> Machine {
+pub fn Attempt.after(self) -> Machine {
   var registers = @before.registers
   for register in 0..32 {
     if @value(:register(register)) is some(value) { registers[register] = value }
