@@ -1,6 +1,7 @@
-// Times the processor on small and full blocks, and times loading a large image.
+// Times the processor on small and full blocks, alone and overlapped, and times loading a large
+// image.
 
-import blockproc { Machine, Program }
+import blockproc { Machine, Program, Timing }
 
 const small_block = """
   block again writes r1
@@ -42,17 +43,28 @@ fn memory_block() -> Text {
   "{header}\n{body}"
 }
 
-fn time_run(name: Str, source: Str, blocks: Int) {
+fn time_run(name: Str, source: Str, blocks: Int, timing: Timing) {
   program = Program.new(blockproc.assemble(source))
   var machine = Machine { memory: List.filled(1 << 24, u8(1)) }
   machine.registers[1] = 27
   start = Clock.monotonic()
-  report = program.run(edit machine, blocks)
+  report = program.run(edit machine, blocks, timing)
   seconds = (Clock.monotonic() - start).float_seconds()
   rate = F64(report.fetched) / seconds / 1e6
   Console.print(
-    "{name}: {rate.to_fixed(0)} million instructions a second, {report.cycles} cycles, {report.stop}"
+    "{name}, {timing.in_flight} in flight: {rate.to_fixed(0)} million instructions a second, "
+      + "{report.cycles} cycles, {report.stop}"
   )
+}
+
+// A debugger pays for setting up a run at every block.
+fn time_steps(blocks: Int) {
+  program = Program.new(blockproc.assemble(small_block))
+  var machine = Machine {}, cycles = 0
+  machine.registers[1] = 27
+  start = Clock.monotonic()
+  for _ in 0..blocks { cycles += program.run(edit machine, 1).cycles }
+  Console.print("{blocks} single steps: {Clock.monotonic() - start}, {cycles} cycles")
 }
 
 fn time_load(blocks: Size) {
@@ -67,8 +79,13 @@ fn time_load(blocks: Size) {
 }
 
 fn main() {
-  time_run("small", small_block, 10_000_000)
-  time_run("arithmetic", arithmetic_block(), 2_000_000)
-  time_run("memory", memory_block(), 1_000_000)
+  for in_flight in [1, 8] {
+    timing = Timing { in_flight }
+    time_run("small", small_block, 10_000_000, timing)
+    time_run("arithmetic", arithmetic_block(), 2_000_000, timing)
+    time_run("memory", memory_block(), 1_000_000, timing)
+  }
+
+  time_steps(2_000_000)
   time_load(50_000)
 }

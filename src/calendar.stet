@@ -5,8 +5,6 @@ import ./timing { Cycle, PerCycle }
 
 pub type Calendar {
   pub readonly width: PerCycle,
-  // With one block in flight, no other will ask about a cycle, so its booking isn't kept.
-  pub readonly is_shared: Bool,
   // The width that's left, in just those cycles that have a booking, since latencies can be long.
   left: Map<Int, Room> = Map(),
   // Nothing is booked in this cycle or any later one.
@@ -15,7 +13,7 @@ pub type Calendar {
 
 pub type Room = Int where 0 <= it <= slot_count
 
-pub fn Calendar.new(width: PerCycle, is_shared: Bool) -> Calendar { Calendar { width, is_shared } }
+pub fn Calendar.new(width: PerCycle) -> Calendar { Calendar { width } }
 
 // How many more instructions may start in a cycle.
 pub inline fn Calendar.room(self, cycle: Cycle) -> Room {
@@ -30,15 +28,16 @@ pub fn Calendar.first_with_room(self, from: Cycle) -> Cycle {
   max(from, @end)
 }
 
-internal inline fn Calendar.book(edit self, cycle: Cycle, count: Room) {
-  require cycle < Int.max_value(), count <= @room(cycle)
+// Unless the cycle is shared, no block will ask about it again, so the booking isn't kept.
+internal inline fn Calendar.book(edit self, cycle: Cycle, count: Room, is_shared: Bool = true) {
+  proved require cycle < Int.max_value(), count <= @room(cycle)
 
-  if not @is_shared or count == 0 { return }
+  if not is_shared or count == 0 { return }
   @left[cycle] = @room(cycle) - count
   @end = max(@end, cycle + 1)
 }
 
 // Drops the bookings that no block can ask about any more.
-pub inline fn Calendar.forget_before(edit self, cycle: Cycle) {
-  if @is_shared { @left.retain((booked, _) => booked >= cycle) }
+pub fn Calendar.forget_before(edit self, cycle: Cycle) {
+  @left.retain((booked, _) => booked >= cycle)
 }

@@ -21,7 +21,7 @@ pub type Hazards {
 }
 
 pub fn Hazards.new(timing: Timing) -> Hazards {
-  Hazards { calendar: Calendar.new(timing.issue_width, is_shared: timing.in_flight > 1) }
+  Hazards { calendar: Calendar.new(timing.issue_width) }
 }
 
 // The first cycle in which an instruction has all that it needs from older blocks.
@@ -60,27 +60,28 @@ internal fn Hazards.first_released(self, block: WiredBlock, ready: Mask, arrived
 }
 
 // Records that a new block runs from this cycle, so that none will ask about an earlier one.
-pub inline fn Hazards.note_beginning(edit self, cycle: Cycle) { @calendar.forget_before(cycle) }
+pub fn Hazards.note_beginning(edit self, cycle: Cycle) { @calendar.forget_before(cycle) }
 
-// Records that the youngest block started some instructions in a cycle.
-internal inline fn Hazards.note_starts(edit self, started: Mask, cycle: Cycle) {
-  @calendar.book(cycle, started.count_ones())
-  if @calendar.is_shared { @clear_from = max(@clear_from, @calendar.end) }
-}
+// Records that the youngest block started some instructions in one cycle, and that some of its
+// outputs then got their tokens, in a `later` one.
+internal inline fn Hazards.note_moves(
+  edit self,
+  started: Mask,
+  cycle: Cycle,
+  outputs: Mask,
+  later: Cycle,
+  overlaps: Bool,
+) {
+  @calendar.book(cycle, started.count_ones(), is_shared: overlaps)
+  if not overlaps { return }
 
-// Records that some of the youngest block's outputs got their tokens in a cycle.
-internal inline fn Hazards.note_arrivals(edit self, outputs: Mask, cycle: Cycle) {
-  if not @calendar.is_shared { return }
-
-  @clear_from = max(@clear_from, cycle)
+  @clear_from = max(@clear_from, later)
   var rest = outputs
-  while rest != 0 { @arrivals[pop_first(edit rest)] = cycle }
+  while rest != 0 { @arrivals[pop_first(edit rest)] = later }
 }
 
 // Makes later blocks wait for the youngest one's outputs, now that they all have tokens.
-internal inline fn Hazards.note_completion(edit self, block: WiredBlock, empty: Mask) {
-  if not @calendar.is_shared { return }
-
+internal fn Hazards.note_completion(edit self, block: WiredBlock, empty: Mask) {
   @loads_from = max(@loads_from, @last_arrival(block.stores))
   var rest = block.writes
   while rest != 0 {

@@ -91,7 +91,15 @@ internal inline fn Machine.step(
   }
 
   size = block.nodes.size
-  board = window.execute(edit hazards, block, @registers, @memory, timing, from)
+  overlaps = timing.in_flight > 1
+
+  // Each call is inlined, so a block that runs alone pays nothing for overlap. That saves a tenth.
+  board = if overlaps {
+    window.execute(edit hazards, block, @registers, @memory, timing, from, overlaps: true)
+  } else {
+    window.execute(edit hazards, block, @registers, @memory, timing, from, overlaps: false)
+  }
+
   executed = board.executed(block).count_ones()
   proof low_mask_has_few_slots(board.executed(block), size)
   match judge(block, board, window, block_count) {
@@ -100,7 +108,7 @@ internal inline fn Machine.step(
       proof low_mask_has_few_slots(useful, size)
       proof only_complete_blocks_commit(block, board.start, block_count)
       @commit(block, board, window, next_block)
-      hazards.note_completion(block, board.empty)
+      if overlaps { hazards.note_completion(block, board.empty) }
       Step { abort: none, finish: board.cycle, executed, wasted: size - useful.count_ones() }
     }
   }

@@ -67,7 +67,7 @@ pub fn Window.new() -> Window {
   Window { tokens: [Token {}; slot_count + 1], due: [0; slot_count], stores: StoreQueue.new() }
 }
 
-// Runs a block whose fetch ends at cycle `from`.
+// Runs a block whose fetch ends at cycle `from`. `overlaps` says whether others may be in flight.
 internal inline fn Window.execute(
   edit self,
   edit hazards: Hazards,
@@ -76,6 +76,7 @@ internal inline fn Window.execute(
   memory: [u8],
   timing: Timing,
   from: Cycle,
+  overlaps: Bool,
 ) -> Scoreboard {
   proved require @is_reusable()
   claim @is_reusable()
@@ -99,7 +100,7 @@ internal inline fn Window.execute(
   claim 0 <= result.cycle <= max_window_cycles
 
   @stores.clear()
-  hazards.note_beginning(from)
+  if overlaps { hazards.note_beginning(from) }
   var board = Scoreboard {
     start: proof_only(Start { block: block.source, registers, memory }),
     waiting: block.all,
@@ -118,7 +119,7 @@ internal inline fn Window.execute(
     if block.outputs & ~board.arrived == 0 { break }
 
     var ready = board.ready(), room: Int = timing.issue_width
-    if board.cycle < hazards.clear_from {
+    if overlaps and board.cycle < hazards.clear_from {
       board.cycle = @end_of_stall(board, block, hazards)
       ready = hazards.released(block, ready, board.cycle)
       room = hazards.calendar.room(board.cycle)
@@ -158,8 +159,6 @@ internal inline fn Window.execute(
       room -= 1
     }
 
-    hazards.note_starts(spared & ~board.waiting, board.cycle)
-
     // An idle block is stuck, unless a token is still to come.
     is_idle = board.waiting == waiting
     if is_idle and board.in_flight == 0 {
@@ -167,8 +166,10 @@ internal inline fn Window.execute(
       break
     }
 
+    (cycle, started) = (board.cycle, spared & ~board.waiting)
     @advance(edit board, block, is_idle)
-    hazards.note_arrivals(block.outputs & board.arrived & ~arrived, board.cycle)
+    outputs = block.outputs & board.arrived & ~arrived
+    hazards.note_moves(started, cycle, outputs, board.cycle, overlaps)
     proof progress_uses_a_move(board, began)
   }
 

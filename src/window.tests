@@ -7,7 +7,15 @@ fn board_after(source: Str, timing: Timing = Timing {}) -> Scoreboard {
   block = assemble("block a " + source.replace(",", "\n"))[0]
   check_block(block, 1)
   var window = Window.new(), hazards = Hazards.new(timing)
-  window.execute(edit hazards, wire(block), [0; register_count], [0; 8], timing, from: 0)
+  window.execute(
+    edit hazards,
+    wire(block),
+    [0; register_count],
+    [0; 8],
+    timing,
+    from: 0,
+    overlaps: false,
+  )
 }
 
 test "an instruction issues when its operands arrive, wherever it stands" {
