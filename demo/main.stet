@@ -1,6 +1,6 @@
 // Compares two ways to compile one loop, and then shows a block that fails as a whole.
 
-import blockproc { Machine, Program, Timing }
+import blockproc { Machine, Predictor, Program, Timing }
 
 const branching: Str = embed "collatz_branching.blocks"
 const predicated: Str = embed "collatz_predicated.blocks"
@@ -9,8 +9,15 @@ const swap_source: Str = embed "swap.blocks"
 fn main() {
   Console.print("Collatz steps from 27")
   for issue_width in [1, 4] {
-    count_steps("branching ", branching, Timing { issue_width })
-    count_steps("predicated", predicated, Timing { issue_width })
+    count_steps("branching  {issue_width} wide", branching, Timing { issue_width })
+    count_steps("predicated {issue_width} wide", predicated, Timing { issue_width })
+  }
+
+  Console.print("\nThe same, 4 wide, with 4 blocks in flight")
+  for predictor in Predictor.all {
+    timing = Timing { in_flight: 4, predictor }
+    count_steps("branching  {predictor}", branching, timing)
+    count_steps("predicated {predictor}", predicated, timing)
   }
 
   Console.print("\nSwapping two bytes of [10, 20, 30]")
@@ -23,9 +30,15 @@ fn count_steps(name: Str, source: Str, timing: Timing) {
   var machine = Machine {}
   machine.registers[1] = 27
   report = program.run(edit machine, 1000, timing)
+  guesses: Text = if timing.in_flight > 1 {
+    "{report.mispredicted} mispredicted, {report.discarded} discarded, "
+  } else {
+    ""
+  }
+
   Console.print(
-    "  {name} {timing.issue_width} wide: {machine.registers[2]} steps, {report.committed} blocks, "
-      + "{report.cycles} cycles, {report.wasted} of {report.fetched} wasted, {report.stop}"
+    "  {name}: {machine.registers[2]} steps, {report.committed} blocks, "
+      + "{report.cycles} cycles, {report.wasted} of {report.fetched} wasted, {guesses}{report.stop}"
   )
 }
 
