@@ -8,7 +8,7 @@ A block has up to 64 instructions, and declares the registers that it writes and
 | Opcode | Operands | Immediate | What it does |
 |-|-|-|-|
 | `constant` | | The value | Sends the value |
-| `read` | | The register | Sends the register, as it was when the block began |
+| `read` | | The register | Sends the register, as the blocks before this one left it |
 | `move` | left | | Sends its operand |
 | `merge` | left, right | | Waits for both, and sends the left token, or the right one if the left is empty |
 | `add` `sub` `mul` | left, right | May replace right | These wrap |
@@ -56,7 +56,7 @@ A block that doesn't commit changes nothing, and ends the run.
 - A block with no exit.
 
 ## Cycles and waste
-Blocks don't overlap. Each is fetched, run and committed, as a `Timing` says.
+Each block is fetched, run and committed, as a `Timing` says. None of this changes what a program computes.
 
 | Field | Default | Meaning |
 |-|-|-|
@@ -64,12 +64,35 @@ Blocks don't overlap. Each is fetched, run and committed, as a `Timing` says.
 | `issue_width` | 4 | Instructions that start in a cycle. The lowest ready slots go first |
 | `multiply`, `divide`, `load` | 3, 12, 2 | Cycles until the result can be used. Any number may be under way at once |
 | `commit` | 1 | Cycles to commit, which a failed block doesn't pay |
+| `in_flight` | 1 | Blocks that may be in flight at once. At 1, they don't overlap |
+| `predictor` | `last` | What's fetched before an exit is known: `last`, `perfect` or `wait` |
 
-A width is from 1 to 64, a latency from 1 to 65,535, and `commit` from 0 to 65,535.
+A width is from 1 to 64, a latency from 1 to 65,535, `commit` from 0 to 65,535, and `in_flight` from 1 to 8.
 
-Every other instruction takes one cycle, and so does one that sends a fault. Canceling takes a cycle too, but none of the issue width. A stuck block is charged up to the last cycle in which anything moved.
+Every other instruction takes one cycle, and so does one that sends a fault. Canceling takes a cycle too, but none of the issue width. A block starts nothing more once all its outputs and exits have tokens. A stuck block is charged up to the last cycle in which anything moved.
 
 An instruction is *useful* if it executed, its block committed, and its token decided an output, either directly or through other instructions. That includes a comparison that canceled a store. Every other fetched instruction is *wasted*. Where two tokens could cancel an instruction, the first to arrive gets the credit, or both if they tie, so waste can vary with the timing.
+
+## Overlapping blocks
+Each run starts at cycle 0, with nothing in flight and no history. Whatever arrives or comes free at a cycle can be used in that cycle.
+
+**Fetching.** Blocks are fetched one at a time, each taking whole cycles. A block is *in flight* from the start of its fetch until its commit ends or it's discarded. The next fetch begins once the last has ended and fewer than `in_flight` blocks are in flight.
+
+**Guessing.** A block's exit is *known* once tokens have arrived for all its exits. If a fetch could begin before the youngest block's exit is known, the predictor decides.
+
+| Predictor | What it does |
+|-|-|
+| `wait` | Waits until the exit is known |
+| `perfect` | Fetches the right block |
+| `last` | Guesses the block that really followed this one on its previous turn in this run, committed yet or not. With no such turn, it guesses this block's number plus 1. A guess of a block that doesn't exist fetches nothing, and is wrong |
+
+**Wrong guesses.** A wrong guess adds 1 to `mispredicted`. Fetching and guessing go on behind it, with the history that the wrong guess used, and add no more to `mispredicted`. Those blocks execute nothing and teach nothing. When the exit is known, each one whose fetch began in an earlier cycle is discarded, even if it's partly fetched, and the right block's fetch begins at once. All their instructions count in `discarded`, `fetched` and `wasted`.
+
+**Executing.** Blocks share the issue width: the oldest block first, and then the lowest slot. A `read` waits for that register's token from the nearest older block in flight that declares it. If that's empty, it also waits for the next nearest, and so on. A load also waits for a token from every store of every older block, whatever its address. Neither wait delays canceling, or makes a block stuck.
+
+**Committing.** Blocks commit in order. A commit begins when its block is complete and the previous commit has ended. `cycles` is the end of the last commit, or where a failed block ends, if that's later.
+
+**Stopping.** Nothing is guessed, fetched or counted behind the block that ends the run by halting, failing or reaching `max_blocks`.
 
 ## The binary format
 An image is its blocks, one after another. Numbers are little-endian. A block has a header of 12 bytes, and then 8 bytes for each instruction. There's no checksum.
