@@ -21,6 +21,8 @@ pub inline fn Calendar.room(self, cycle: Cycle) -> Room {
 }
 
 pub fn Calendar.first_with_room(self, from: Cycle) -> Cycle {
+  claim from <= result <= max(from, @end) and @room(result) > 0
+
   for cycle in from..@end {
     if @room(cycle) > 0 { return cycle }
   }
@@ -31,6 +33,7 @@ pub fn Calendar.first_with_room(self, from: Cycle) -> Cycle {
 // Unless the cycle is shared, no block will ask about it again, so the booking isn't kept.
 internal inline fn Calendar.book(edit self, cycle: Cycle, count: Room, is_shared: Bool = true) {
   proved require cycle < Int.max_value(), count <= @room(cycle)
+  claim @end <= if is_shared { max(old @end, cycle + 1) } else { old @end }
 
   if not is_shared or count == 0 { return }
   @left[cycle] = @room(cycle) - count

@@ -17,3 +17,7 @@ pub inline fn Frames.after(self, frame: Frame) -> Frame {
 }
 
 internal inline fn Frames.hold(edit self, frame: Frame, until: Cycle) { @free_from[frame] = until }
+
+pub spec fn Frames.are_free_by(self, cycle: Int) -> Bool {
+  every frame in 0..max_in_flight { @free_from[frame] <= cycle }
+}

@@ -5,9 +5,9 @@
 
 import ./calendar { Calendar }
 import ./isa { Register, Slot, register_count, slot_count }
-import ./mask { Mask, bit, has, pop_first }
+import ./mask { Mask, bit, has, is_below, pop_first }
 import ./timing { Cycle, Timing }
-import ./wiring { Node, WiredBlock }
+import ./wiring { WiredBlock }
 
 pub type Hazards {
   pub readonly calendar: Calendar,
@@ -19,13 +19,22 @@ pub type Hazards {
   // From this cycle on, nothing here holds up an instruction.
   pub readonly clear_from: Cycle = 0,
 }
+  claim @calendar.end <= @clear_from and @loads_from <= @clear_from
+  claim every register in 0..register_count { @reads_from[register] <= @clear_from }
+  claim every slot in 0..slot_count { @arrivals[slot] <= @clear_from }
 
 pub fn Hazards.new(timing: Timing) -> Hazards {
+  claim result.clear_from == 0 and result.suits(timing)
+
   Hazards { calendar: Calendar.new(timing.issue_width) }
 }
 
 // The first cycle in which an instruction has all that it needs from older blocks.
-pub inline fn Hazards.release(self, node: Node) -> Cycle {
+internal inline fn Hazards.release(self, block: WiredBlock, slot: Slot) -> Cycle {
+  proved require slot < block.nodes.size
+  claim result <= @clear_from
+
+  node = block.nodes[slot]
   match node.opcode.kind {
     :read => @reads_from[node.immediate]
     :load => @loads_from
@@ -35,10 +44,21 @@ pub inline fn Hazards.release(self, node: Node) -> Cycle {
 
 // Returns those of the `ready` instructions that aren't waiting for an older block's token.
 internal fn Hazards.released(self, block: WiredBlock, ready: Mask, cycle: Cycle) -> Mask {
+  proved require is_below(ready, block.nodes.size)
+  claim every slot in 0..slot_count {
+    has_bit(result, slot) == (has_bit(ready, slot) and @release(block, slot) <= cycle)
+  }
+
   var released: Mask = 0, rest = ready
   while rest != 0 {
+    invariant rest & ~ready == 0
+    invariant every other in 0..slot_count {
+      has_bit(released, other)
+        == (has_bit(ready, other) and not has_bit(rest, other) and @release(block, other) <= cycle)
+    }
+
     slot = pop_first(edit rest)
-    if @release(block.nodes[slot]) <= cycle { released |= bit(slot) }
+    if @release(block, slot) <= cycle { released |= bit(slot) }
   }
 
   released
@@ -47,12 +67,16 @@ internal fn Hazards.released(self, block: WiredBlock, ready: Mask, cycle: Cycle)
 // Of the `ready` instructions that await no store of their own block, returns one that older blocks
 // release soonest.
 internal fn Hazards.first_released(self, block: WiredBlock, ready: Mask, arrived: Mask) -> Slot? {
+  proved require is_below(ready, block.nodes.size)
+  claim @is_soonest(result, block, ready, arrived)
+
   var soonest: Slot? = none, rest = ready
   while rest != 0 {
+    invariant rest & ~ready == 0 and @is_soonest(soonest, block, ready & ~rest, arrived)
+
     slot = pop_first(edit rest)
-    node = block.nodes[slot]
-    if node.earlier_stores & ~arrived != 0 { continue }
-    if soonest is some(other) and @release(block.nodes[other]) <= @release(node) { continue }
+    if block.nodes[slot].earlier_stores & ~arrived != 0 { continue }
+    if soonest is some(other) and @release(block, other) <= @release(block, slot) { continue }
     soonest = slot
   }
 
@@ -72,6 +96,9 @@ internal inline fn Hazards.note_moves(
   later: Cycle,
   overlaps: Bool,
 ) {
+  proved require cycle < later, started.count_ones() <= @calendar.room(cycle)
+  claim @clear_from == if overlaps { max(old @clear_from, later) } else { old @clear_from }
+
   @calendar.book(cycle, started.count_ones(), is_shared: overlaps)
   if not overlaps { return }
 
@@ -82,10 +109,16 @@ internal inline fn Hazards.note_moves(
 
 // Makes later blocks wait for the youngest one's outputs, now that they all have tokens.
 internal fn Hazards.note_completion(edit self, block: WiredBlock, empty: Mask) {
+  claim never panics
+
   @loads_from = max(@loads_from, @last_arrival(block.stores))
   var rest = block.writes
   while rest != 0 {
+    invariant rest & ~block.writes == 0
+
     register: Register = rest.trailing_zeros()
+    prove has_bit32(block.writes, register)
+    prove block.writers[register] < slot_count
     writer = block.writers[register]
 
     // Behind an empty token, a read also waits for whatever it would have without this block.
@@ -97,7 +130,37 @@ internal fn Hazards.note_completion(edit self, block: WiredBlock, empty: Mask) {
 
 // The cycle by which some of the youngest block's outputs all had their tokens.
 pub fn Hazards.last_arrival(self, outputs: Mask) -> Cycle {
+  claim result <= @clear_from
+
   var last: Cycle = 0, rest = outputs
   while rest != 0 { last = max(last, @arrivals[pop_first(edit rest)]) }
   last
+}
+
+pub spec fn Hazards.is_soonest(
+  self,
+  soonest: Slot?,
+  block: WiredBlock,
+  ready: Mask,
+  arrived: Mask,
+) -> Bool {
+  if soonest is some(slot) {
+    is_willing(block, ready, arrived, slot) and every other in 0..slot_count {
+      not is_willing(block, ready, arrived, other)
+        or @release(block, slot) <= @release(block, other)
+    }
+  } else {
+    every other in 0..slot_count { not is_willing(block, ready, arrived, other) }
+  }
+}
+
+// Whether a slot is among the `ready` ones, and awaits no store of its own block.
+pub spec fn is_willing(block: WiredBlock, ready: Mask, arrived: Mask, slot: Slot) -> Bool {
+  has_bit(ready, slot)
+    and slot < block.nodes.size
+    and block.nodes[slot].earlier_stores & ~arrived == 0
+}
+
+pub spec fn Hazards.suits(self, timing: Timing) -> Bool {
+  @calendar.width == timing.issue_width and (timing.in_flight > 1 or @clear_from == 0)
 }

@@ -71,15 +71,17 @@ internal inline fn Machine.step(
   from: Cycle,
 ) -> Step {
   spec start = start_of(block.source, old self)
-  proved require window.is_reusable()
-  claim window.is_reusable()
+  proved require window.is_reusable(), hazards.suits(timing)
+  proved require max(from, hazards.clear_from) + max_window_cycles <= Int.max_value()
+  claim window.is_reusable(), hazards.suits(timing)
+  claim from <= result.finish <= max(from, old hazards.clear_from) + max_window_cycles
+  claim hazards.clear_from <= max(old hazards.clear_from, result.finish)
 
   // The block ends as ISA.md says, whatever the timing is and whatever the window held before.
   claim result.abort == abort_of(start, block_count)
   claim if result.abort is none { is_complete(start) and self == after_commit(start) }
 
   // The looser bounds here are the ones that `stet add` can use to rule out an overflow in `run`.
-  claim result.finish <= max(from, old hazards.clear_from) + max_window_cycles
   claim 0 <= result.executed <= slot_count and -slot_count <= result.wasted <= slot_count
   claim 0 <= result.executed <= block.nodes.size
   claim 0 <= result.wasted <= block.nodes.size

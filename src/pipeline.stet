@@ -2,17 +2,21 @@
 
 import ./frames { Frame, Frames }
 import ./hazards { Hazards }
-import ./timing { Cycle, Timing }
+import ./isa { slot_count }
+import ./timing { Cycle, Timing, max_in_flight }
 import ./wiring { WiredBlock }
 
+// The most instructions that can be fetched behind one wrong guess.
+pub const max_discarded = (max_in_flight - 1) * slot_count
+
 pub type Pipeline {
-  timing: Timing,
+  pub readonly timing: Timing,
   frames: Frames,
   // The block that really followed each, on its latest turn. It's a Map so that a short run of a
   // large program needn't make room for every block.
   history: Map<Size, Size> = Map(),
   // The youngest block on the right path, and its frame.
-  youngest: Size? = none,
+  pub readonly youngest: Size? = none,
   frame: Frame = 0,
   pub readonly fetch_end: Cycle = 0,
   // When the last block to commit or fail has left.
@@ -20,6 +24,8 @@ pub type Pipeline {
 }
 
 pub fn Pipeline.new(timing: Timing) -> Pipeline {
+  claim result.timing == timing and result.end == 0 and result.is_drained()
+
   Pipeline { timing, frames: Frames.new(timing.in_flight) }
 }
 
@@ -32,6 +38,11 @@ internal inline fn Pipeline.fetch(
   number: Size,
   hazards: Hazards,
 ) -> Int? {
+  proved require number < blocks.size, (@youngest else 0) < blocks.size
+  proved require @is_drained(), hazards.clear_from <= @end <= Int.max_value() - slot_count
+  claim @fetch_end <= @end + slot_count and @frames.are_free_by(@end) and @youngest == number
+  claim if result is some(discarded) { 0 <= discarded <= max_discarded }
+
   frame = @frames.after(@frame)
   var start = max(@fetch_end, @frames.free_from[frame]), discarded: Int? = none
 
@@ -65,8 +76,15 @@ fn Pipeline.guess(self, number: Size) -> Int {
 // Follows the guesses behind the youngest block until its exit is `known`, and returns how many
 // instructions their blocks have.
 fn Pipeline.fetch_wrong_path(edit self, blocks: [WiredBlock], youngest: Size, known: Cycle) -> Int {
+  proved require @frames.are_free_by(@end), known <= @end <= Int.max_value() - slot_count
+  claim @frames.are_free_by(@end)
+  claim 0 <= result <= max_discarded
+
   var number = youngest, frame = @frame, fetch_end = @fetch_end, discarded = 0
-  for _ in 1..@timing.in_flight {
+  for depth in 1..@timing.in_flight {
+    invariant @frames.are_free_by(@end)
+    invariant 0 <= discarded <= (depth - 1) * slot_count
+
     frame = @frames.after(frame)
     start = max(fetch_end, @frames.free_from[frame])
     if start >= known { break }
@@ -88,6 +106,13 @@ inline fn Pipeline.fetch_cycles(self, block: WiredBlock) -> Int {
 
 // Lets the youngest block leave, after the older ones. It finished running at `finish`.
 internal inline fn Pipeline.retire(edit self, finish: Cycle, commits: Bool) {
+  proved require @fetch_end <= finish, @frames.are_free_by(@end)
+  proved require max(@end, finish) + @timing.commit <= Int.max_value()
+  claim @is_drained()
+
   @end = max(@end, finish) + if commits { Int(@timing.commit) } else { 0 }
   @frames.hold(@frame, @end)
 }
+
+// Whether every block that was fetched has left by `end`.
+pub spec fn Pipeline.is_drained(self) -> Bool { @fetch_end <= @end and @frames.are_free_by(@end) }

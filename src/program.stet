@@ -6,7 +6,7 @@ import ./ending { abort_of, after_commit, is_complete, start_of }
 import ./hazards { Hazards }
 import ./isa { Block, slot_count }
 import ./machine { Fault, Machine, Stuck, max_block_cycles }
-import ./pipeline { Pipeline }
+import ./pipeline { Pipeline, max_discarded }
 import ./soundness { is_acceptable }
 import ./timing { Timing }
 import ./window { Window }
@@ -14,6 +14,9 @@ import ./wiring { WiredBlock, wire }
 
 // This is over a trillion. With any more, a report's count of cycles might not fit in an Int.
 pub const max_blocks_per_run = Int.max_value() / max_block_cycles
+
+// The most instructions that a block, and a wrong path before it, can have.
+const max_fetched = slot_count + max_discarded
 
 // Blocks that have passed the checker. A block's number is its position.
 pub type Program { blocks: List<WiredBlock> }
@@ -116,13 +119,18 @@ pub fn Program.run(
     invariant 0 <= report.committed <= max(limit, 0)
 
     // Each count has a bound of its own, or `stet add` would report its guard as unproved.
-    invariant 0 <= report.cycles <= report.committed * max_block_cycles
-    invariant 0 <= report.fetched <= report.committed * slot_count
+    invariant pipeline.end <= report.committed * max_block_cycles
+    invariant 0 <= report.fetched <= report.committed * max_fetched
     invariant 0 <= report.executed <= report.committed * slot_count
-    invariant -report.committed * slot_count <= report.wasted <= report.committed * slot_count
+    invariant -report.committed * slot_count <= report.wasted <= report.committed * max_fetched
+    invariant 0 <= report.mispredicted <= report.committed
+    invariant 0 <= report.discarded <= report.committed * max_discarded
     invariant 0 <= report.executed <= report.fetched
     invariant 0 <= report.wasted <= report.fetched
     invariant window.is_reusable()
+    invariant hazards.suits(timing) and hazards.clear_from <= pipeline.end
+    invariant pipeline.timing == timing and pipeline.is_drained()
+    invariant if pipeline.youngest is some(youngest) { youngest < @blocks.size }
     invariant after_blocks(@source(), old machine, report.committed) == machine
     invariant outcome(@source(), old machine, 0, limit)
       == outcome(@source(), machine, report.committed, limit)

@@ -6,9 +6,9 @@ import ./dataflow {
   Signal, Start, Word, is_canceled, nothing_more_comes, received, sent_by, signals_are_settled,
   signals_suit_their_slots, stores_are_settled, width_of, word_has_bytes,
 }
-import ./hazards { Hazards }
+import ./hazards { Hazards, is_willing }
 import ./isa { Block, Slot, Target, order_count, register_count, slot_count }
-import ./mask { Mask, bit, has, is_below, mask_has_a_slot, pop_first }
+import ./mask { Mask, bit, has, is_below, mask_has_a_slot, one_more_slot, pop_first }
 import ./soundness { expects, is_sound, sender, store_slot }
 import ./store_queue { Span, Store, StoreQueue, Width }
 import ./timing { Cycle, Latency, Timing, max_latency }
@@ -22,6 +22,9 @@ const max_passes = 2 * slot_count
 
 // Once older blocks are out of its way, a pass waits for no longer than the longest latency.
 pub const max_window_cycles = max_passes * max_latency
+
+// A token that set off any later might arrive in a cycle that an Int can't hold.
+const last_issue_cycle = Int.max_value() - max_latency
 
 // What an instruction has sent. Its consumers read it from here, so it's never copied.
 pub data Token {
@@ -59,7 +62,7 @@ pub data Scoreboard {
 pub data Window {
   tokens: [Token; slot_count + 1],
   // For each token in flight, the cycle in which it arrives.
-  due: [Int; slot_count],
+  due: [Cycle; slot_count],
   stores: StoreQueue,
 }
 
@@ -78,8 +81,11 @@ internal inline fn Window.execute(
   from: Cycle,
   overlaps: Bool,
 ) -> Scoreboard {
+  spec unhindered = max(from, old hazards.clear_from)
+  proved require max(from, hazards.clear_from) + max_window_cycles <= Int.max_value()
+  proved require hazards.suits(timing), overlaps == (timing.in_flight > 1)
   proved require @is_reusable()
-  claim @is_reusable()
+  claim @is_reusable(), hazards.suits(timing)
   claim result.start == Start { block: block.source, registers, memory }
 
   // Whatever has arrived is this block's own token, and so are the queued stores.
@@ -97,7 +103,8 @@ internal inline fn Window.execute(
     not has_bit(result.arrived, slot) or is_below(@tokens[slot].causes, block.nodes.size)
   }
 
-  claim 0 <= result.cycle <= max_window_cycles
+  claim from <= result.cycle <= unhindered + max_window_cycles
+  claim hazards.clear_from <= max(old hazards.clear_from, result.cycle)
 
   @stores.clear()
   if overlaps { hazards.note_beginning(from) }
@@ -113,11 +120,14 @@ internal inline fn Window.execute(
   for pass in 0..max_passes {
     invariant board.start == Start { block: block.source, registers, memory }
     invariant @is_consistent(board, block) and board.moves_left(slot_count) <= max_passes - pass
-    invariant 0 <= board.cycle <= pass * max_latency
-    invariant @is_due_by(board.in_flight, pass * max_latency)
+    invariant from <= board.cycle <= unhindered + pass * max_latency
+    invariant @is_due_by(board, unhindered + pass * max_latency)
+    invariant hazards.suits(timing)
+      and hazards.clear_from <= max(old hazards.clear_from, board.cycle)
 
     if block.outputs & ~board.arrived == 0 { break }
 
+    prove is_below(board.ready(), block.nodes.size)
     var ready = board.ready(), room: Int = timing.issue_width
     if overlaps and board.cycle < hazards.clear_from {
       board.cycle = @end_of_stall(board, block, hazards)
@@ -130,13 +140,12 @@ internal inline fn Window.execute(
     waiting = board.waiting
     var canceled = waiting & board.doomed
     spec began = board
-    prove every slot in 0..slot_count {
-      not has_bit(ready, slot) or is_ready(began.start, arrived, slot)
-    }
+    prove canceled != 0 or began.can_go_on(block, ready, room)
+    prove room == hazards.calendar.room(board.cycle)
 
     while canceled != 0 {
       invariant @is_consistent(board, block) and board.is_partway_from(began, ready)
-      invariant @is_due_by(board.in_flight, pass * max_latency)
+      invariant @is_due_by(board, unhindered + pass * max_latency)
       invariant is_within(canceled, board.waiting) and is_within(canceled, began.doomed)
       invariant board.waiting < waiting or (board == began and canceled == waiting & began.doomed)
 
@@ -148,13 +157,18 @@ internal inline fn Window.execute(
     spared = board.waiting
     while ready != 0 and room > 0 {
       invariant @is_consistent(board, block) and board.is_partway_from(began, ready)
-      invariant @is_due_by(board.in_flight, (pass + 1) * max_latency)
+      invariant @is_due_by(board, unhindered + (pass + 1) * max_latency)
       invariant board.waiting < waiting
-        or (board == began and room > 0 and began.can_only_move(ready, block))
+        or (board == began and waiting & began.doomed == 0 and began.can_go_on(block, ready, room))
+      invariant room >= 0
+        and (spared & ~board.waiting).count_ones() + room == hazards.calendar.room(board.cycle)
+      invariant is_within(board.waiting, spared)
 
       slot = pop_first(edit ready)
       proof earlier_stores_are_awaited(block, arrived, slot)
       if block.nodes[slot].earlier_stores & ~arrived != 0 { continue }
+      proof ready_slot_stays_ready(began, board.arrived, slot)
+      proof one_more_slot(spared, board.waiting, slot)
       @issue(edit board, block, slot, registers, memory, timing)
       room -= 1
     }
@@ -162,6 +176,7 @@ internal inline fn Window.execute(
     // An idle block is stuck, unless a token is still to come.
     is_idle = board.waiting == waiting
     if is_idle and board.in_flight == 0 {
+      proof unwilling_slots_await_stores(board, block)
       proof idle_block_is_stuck(board, block)
       break
     }
@@ -173,6 +188,7 @@ internal inline fn Window.execute(
     proof progress_uses_a_move(board, began)
   }
 
+  proof causes_are_instructions(self, board, block)
   board
 }
 
@@ -184,10 +200,23 @@ inline fn Window.end_of_stall(
   block: WiredBlock,
   hazards: Hazards,
 ) -> Cycle {
+  proved require is_below(board.ready(), block.nodes.size)
+  claim board.cycle <= result <= max(board.cycle, hazards.clear_from)
+  claim result == board.cycle
+    or every slot in 0..slot_count { not has_bit(board.in_flight, slot) or result < @due[slot] }
+
+  // Waiting for an older block never makes this one look stuck.
+  claim board.waiting & board.doomed != 0
+    or board.can_go_on(
+      block,
+      hazards.released(block, board.ready(), result),
+      hazards.calendar.room(result),
+    )
+
   if board.waiting & board.doomed != 0 { return board.cycle }
 
   slot = hazards.first_released(block, board.ready(), board.arrived) else return board.cycle
-  opening = hazards.calendar.first_with_room(max(board.cycle, hazards.release(block.nodes[slot])))
+  opening = hazards.calendar.first_with_room(max(board.cycle, hazards.release(block, slot)))
   lands_first = board.in_flight != 0 and @due[@next_to_arrive(board.in_flight)] <= opening
   if lands_first { board.cycle } else { opening }
 }
@@ -254,7 +283,7 @@ inline fn Window.issue(
 ) {
   proved require @is_consistent(board, block), has_bit(board.waiting, slot)
   proved require board.start.registers == registers, board.start.memory == memory
-  proved require board.cycle <= max_window_cycles
+  proved require board.cycle <= last_issue_cycle
   proved require is_ready(board.start, board.arrived, slot)
 
   // A load issues only after every store with a lower number has sent its token.
@@ -335,7 +364,7 @@ inline fn Window.issue(
 // Passes on the left token, or the right one if the left is empty.
 inline fn Window.merge(edit self, edit board: Scoreboard, block: WiredBlock, slot: Slot) {
   proved require @can_send(board, block, slot), @has_inputs(board, block, slot)
-  proved require block.nodes[slot].opcode == :merge, board.cycle <= max_window_cycles
+  proved require block.nodes[slot].opcode == :merge, board.cycle <= last_issue_cycle
   claim board.knows_inputs(), @has_true_tokens(board, block)
   claim board.arrived == old board.arrived | bit(slot),
     board.in_flight == old board.in_flight,
@@ -383,7 +412,7 @@ inline fn Window.send_value(
   causes: Mask,
   cycles: Latency,
 ) {
-  proved require board.cycle <= max_window_cycles
+  proved require board.cycle <= last_issue_cycle
   proved require @can_send(board, block, slot),
     board.are_causes(causes, slot),
     not has_bit(board.faulted, slot)
@@ -458,7 +487,7 @@ inline fn Window.send_fault(
 
 // Moves on a cycle, or if the block is idle, to the cycle in which its next token arrives.
 inline fn Window.advance(self, edit board: Scoreboard, block: WiredBlock, is_idle: Bool) {
-  proved require board.cycle <= max_window_cycles
+  proved require board.cycle <= last_issue_cycle
   proved require @is_consistent(board, block), not is_idle or board.in_flight != 0
   claim @is_consistent(board, block), is_within(board.in_flight, old board.in_flight)
   claim if is_idle {
@@ -471,6 +500,9 @@ inline fn Window.advance(self, edit board: Scoreboard, block: WiredBlock, is_idl
 
   claim if is_idle { board.in_flight < old board.in_flight }
   claim is_within(old board.arrived, board.arrived)
+  claim every slot in 0..slot_count {
+    not has_bit(board.in_flight, slot) or @due[slot] > board.cycle
+  }
 
   awaited: Slot? = if is_idle { @next_to_arrive(board.in_flight) } else { none }
   board.cycle = if awaited is some(slot) { @due[slot] } else { board.cycle + 1 }
@@ -483,11 +515,17 @@ inline fn Window.advance(self, edit board: Scoreboard, block: WiredBlock, is_idl
 inline fn Window.next_to_arrive(self, in_flight: Mask) -> Slot {
   require in_flight != 0
   claim has(in_flight, result)
+  claim every other in 0..slot_count {
+    not has_bit(in_flight, other) or @due[result] <= @due[other]
+  }
 
   var rest = in_flight
   var earliest = pop_first(edit rest)
   while rest != 0 {
     invariant has(in_flight, earliest) and rest & ~in_flight == 0
+    invariant every other in 0..slot_count {
+      not has_bit(in_flight, other) or has_bit(rest, other) or @due[earliest] <= @due[other]
+    }
 
     slot = pop_first(edit rest)
     if @due[slot] < @due[earliest] { earliest = slot }

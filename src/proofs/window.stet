@@ -178,6 +178,23 @@ proof fn doomed_slot_is_empty(board: Scoreboard, slot: Slot) {
   unfold board.start.reaction(board.start.signals(), slot)
 }
 
+proof fn ready_slot_stays_ready(board: Scoreboard, arrived: Mask, slot: Slot) {
+  require board.knows_inputs(), has_bit(board.ready(), slot), is_within(board.arrived, arrived)
+  claim is_ready(board.start, arrived, slot)
+}
+
+proof fn causes_are_instructions(window: Window, board: Scoreboard, block: WiredBlock) {
+  require window.is_consistent(board, block)
+  claim every slot in 0..slot_count {
+    not has_bit(board.arrived, slot) or is_below(window.tokens[slot].causes, block.nodes.size)
+  }
+
+  prove is_below(board.sent(), block.nodes.size)
+  prove every causes: Mask {
+    causes & ~board.sent() != 0 or is_within(causes, board.sent())
+  }
+}
+
 spec fn awaits_store(block: WiredBlock, arrived: Mask, slot: Slot) -> Bool {
   block.source.instructions.get(slot) is some(instruction)
     and instruction.opcode.kind == :load
@@ -191,7 +208,7 @@ proof fn earlier_stores_are_awaited(block: WiredBlock, arrived: Mask, slot: Slot
 
 proof fn idle_block_is_stuck(board: Scoreboard, block: WiredBlock) {
   require board.start.block == block.source, board.has_one_stage_each(), board.knows_inputs()
-  require board.in_flight == 0, board.can_only_move(0, block)
+  require board.in_flight == 0, board.cannot_move(block)
   require every slot in 0..slot_count {
     not has_bit(board.arrived, slot) or board.expected(slot) != :missing
   }
@@ -214,7 +231,7 @@ proof fn held_up_slot_sends_nothing(board: Scoreboard, block: WiredBlock, slot: 
   spec sent = arrivals(board.start, board.arrived)
 
   require board.start.block == block.source, board.has_one_stage_each(), board.knows_inputs()
-  require board.in_flight == 0, board.can_only_move(0, block), not has_bit(board.arrived, slot)
+  require board.in_flight == 0, board.cannot_move(block), not has_bit(board.arrived, slot)
 
   claim board.start.reaction(sent, slot) == :missing
 
@@ -227,8 +244,10 @@ proof fn held_up_slot_sends_nothing(board: Scoreboard, block: WiredBlock, slot: 
   }
 }
 
-spec fn Window.is_due_by(self, in_flight: Mask, cycle: Int) -> Bool {
-  every slot in 0..slot_count { not has_bit(in_flight, slot) or 0 <= @due[slot] <= cycle }
+spec fn Window.is_due_by(self, board: Scoreboard, cycle: Int) -> Bool {
+  every slot in 0..slot_count {
+    not has_bit(board.in_flight, slot) or board.cycle < @due[slot] <= cycle
+  }
 }
 
 // What holds partway through a cycle, while the slots in `ready` are still to be tried.
@@ -241,10 +260,29 @@ spec fn Scoreboard.is_partway_from(self, began: Scoreboard, ready: Mask) -> Bool
     and is_within(ready, began.ready())
 }
 
-// Nothing can be canceled, and no slot can issue, unless it's one that hasn't been tried.
-spec fn Scoreboard.can_only_move(self, untried: Mask, block: WiredBlock) -> Bool {
+// Nothing can be canceled, and no slot could issue even if there were no older block.
+spec fn Scoreboard.cannot_move(self, block: WiredBlock) -> Bool {
   @waiting & @doomed == 0 and every slot in 0..slot_count {
-    has_bit(untried, slot) or not has_bit(@ready(), slot) or awaits_store(block, @arrived, slot)
+    not has_bit(@ready(), slot) or awaits_store(block, @arrived, slot)
+  }
+}
+
+// If a slot is willing to issue, then a token is still to come, or an untried slot will issue.
+spec fn Scoreboard.can_go_on(self, block: WiredBlock, untried: Mask, room: Int) -> Bool {
+  @in_flight != 0
+    or (every slot in 0..slot_count { not is_willing(block, @ready(), @arrived, slot) })
+    or (room > 0 and any slot in 0..slot_count { is_willing(block, untried, @arrived, slot) })
+}
+
+proof fn unwilling_slots_await_stores(board: Scoreboard, block: WiredBlock) {
+  require board.waiting & board.doomed == 0, is_below(board.ready(), block.nodes.size)
+  require every slot in 0..slot_count { not is_willing(block, board.ready(), board.arrived, slot) }
+  claim board.cannot_move(block)
+
+  prove every slot in 0..slot_count {
+    not has_bit(board.ready(), slot) or awaits_store(block, board.arrived, slot)
+  } by {
+    if has_bit(board.ready(), slot) { earlier_stores_are_awaited(block, board.arrived, slot) }
   }
 }
 
