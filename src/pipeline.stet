@@ -38,7 +38,8 @@ internal inline fn Pipeline.fetch(
   number: Size,
   hazards: Hazards,
 ) -> Int? {
-  proved require number < blocks.size, (@youngest else 0) < blocks.size
+  // With a `proved require` here, `stet add` would report the two indexes as unproved.
+  require number < blocks.size, (@youngest else 0) < blocks.size
   proved require @is_drained(), hazards.clear_from <= @end <= Int.max_value() - slot_count
   claim @fetch_end <= @end + slot_count and @frames.are_free_by(@end) and @youngest == number
   claim if result is some(discarded) { 0 <= discarded <= max_discarded }
