@@ -15,13 +15,15 @@ pub type Pipeline {
   // The block that really followed each, on its latest turn. It's a Map so that a short run of a
   // large program needn't make room for every block.
   history: Map<Size, Size> = Map(),
-  // The youngest block on the right path, and its frame.
+  // The youngest block on the right path, its frame and its fetch.
   pub readonly youngest: Size? = none,
   frame: Frame = 0,
+  fetch_start: Cycle = 0,
   pub readonly fetch_end: Cycle = 0,
   // When the last block to commit or fail has left.
   pub readonly end: Cycle = 0,
 }
+  claim @frames.count == @timing.in_flight and @frame < @frames.count
 
 pub fn Pipeline.new(timing: Timing) -> Pipeline {
   claim result.timing == timing and result.end == 0 and result.is_drained()
@@ -42,7 +44,10 @@ internal inline fn Pipeline.fetch(
   require number < blocks.size, (@youngest else 0) < blocks.size
   proved require @is_drained(), hazards.clear_from <= @end <= Int.max_value() - slot_count
   claim @fetch_end <= @end + slot_count and @frames.are_free_by(@end) and @youngest == number
+  claim @has_its_frame()
   claim if result is some(discarded) { 0 <= discarded <= max_discarded }
+  claim if @timing.in_flight == 1 or @timing.predictor != :last { result is none }
+  claim if @timing.in_flight == 1 { @fetch_end == @end + @fetch_cycles(blocks[number]) }
 
   frame = @frames.after(@frame)
   var start = max(@fetch_end, @frames.free_from[frame]), discarded: Int? = none
@@ -66,6 +71,7 @@ internal inline fn Pipeline.fetch(
 
   @youngest = number
   @frame = frame
+  @fetch_start = start
   @fetch_end = start + @fetch_cycles(blocks[number])
   discarded
 }
@@ -78,12 +84,12 @@ fn Pipeline.guess(self, number: Size) -> Int {
 // instructions their blocks have.
 fn Pipeline.fetch_wrong_path(edit self, blocks: [WiredBlock], youngest: Size, known: Cycle) -> Int {
   proved require @frames.are_free_by(@end), known <= @end <= Int.max_value() - slot_count
-  claim @frames.are_free_by(@end)
+  claim @frames.are_free_by(@end) and @frames.hold_no_more_past(old @frames, known)
   claim 0 <= result <= max_discarded
 
   var number = youngest, frame = @frame, fetch_end = @fetch_end, discarded = 0
   for depth in 1..@timing.in_flight {
-    invariant @frames.are_free_by(@end)
+    invariant @frames.are_free_by(@end) and @frames.hold_no_more_past(old @frames, known)
     invariant 0 <= discarded <= (depth - 1) * slot_count
 
     frame = @frames.after(frame)
@@ -92,7 +98,7 @@ fn Pipeline.fetch_wrong_path(edit self, blocks: [WiredBlock], youngest: Size, kn
 
     guess = @guess(number)
     block = blocks.get(guess) else break
-    @frames.hold(frame, known)
+    @frames.hold(frame, start, known)
     number = guess
     fetch_end = start + @fetch_cycles(block)
     discarded += block.nodes.size
@@ -107,13 +113,20 @@ inline fn Pipeline.fetch_cycles(self, block: WiredBlock) -> Int {
 
 // Lets the youngest block leave, after the older ones. It finished running at `finish`.
 internal inline fn Pipeline.retire(edit self, finish: Cycle, commits: Bool) {
-  proved require @fetch_end <= finish, @frames.are_free_by(@end)
+  proved require @has_its_frame(), @fetch_end <= finish, @frames.are_free_by(@end)
   proved require max(@end, finish) + @timing.commit <= Int.max_value()
   claim @is_drained()
 
   @end = max(@end, finish) + if commits { Int(@timing.commit) } else { 0 }
-  @frames.hold(@frame, @end)
+  @frames.hold(@frame, @fetch_start, @end)
 }
 
 // Whether every block that was fetched has left by `end`.
-pub spec fn Pipeline.is_drained(self) -> Bool { @fetch_end <= @end and @frames.are_free_by(@end) }
+pub spec fn Pipeline.is_drained(self) -> Bool {
+  @fetch_end <= @end and @frames.are_free_by(@end) and @frames.free_from[@frame] == @end
+}
+
+// Whether the youngest block's frame was free when its fetch began.
+pub spec fn Pipeline.has_its_frame(self) -> Bool {
+  @frames.free_from[@frame] <= @fetch_start <= @fetch_end
+}

@@ -104,6 +104,17 @@ pub fn Program.run(
   claim (result.stop == :halted) == (machine.next_block is none)
   claim 0 <= result.executed <= result.fetched and 0 <= result.wasted <= result.fetched
 
+  // Only `last` guesses wrong, and only when blocks overlap. What it discards never executes.
+  claim if timing.in_flight == 1 or timing.predictor != :last {
+    result.mispredicted == 0 and result.discarded == 0
+  }
+
+  claim 0 <= result.discarded <= min(result.wasted, result.fetched - result.executed)
+
+  // A block is guessed wrong at most once, and never if it ends the run.
+  claim 0 <= result.mispredicted <= result.committed
+  claim if result.stop is :halted | :block_limit { result.mispredicted < max(result.committed, 1) }
+
   // However it stops, the machine has just what its complete blocks committed.
   claim after_blocks(@source(), old machine, result.committed) == machine
 
@@ -123,10 +134,14 @@ pub fn Program.run(
     invariant 0 <= report.fetched <= report.committed * max_fetched
     invariant 0 <= report.executed <= report.committed * slot_count
     invariant -report.committed * slot_count <= report.wasted <= report.committed * max_fetched
-    invariant 0 <= report.mispredicted <= report.committed
+    invariant 0 <= report.mispredicted < max(report.committed, 1)
     invariant 0 <= report.discarded <= report.committed * max_discarded
-    invariant 0 <= report.executed <= report.fetched
-    invariant 0 <= report.wasted <= report.fetched
+    invariant 0 <= report.executed <= report.fetched - report.discarded
+    invariant report.discarded <= report.wasted <= report.fetched
+    invariant if timing.in_flight == 1 or timing.predictor != :last {
+      report.mispredicted == 0 and report.discarded == 0
+    }
+
     invariant window.is_reusable()
     invariant hazards.suits(timing) and hazards.clear_from <= pipeline.end
     invariant pipeline.timing == timing and pipeline.is_drained()
