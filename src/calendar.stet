@@ -9,7 +9,18 @@ pub type Calendar {
   left: Map<Int, Room> = Map(),
   // Nothing is booked in this cycle or any later one.
   pub readonly end: Cycle = 0,
+  // Every booking of this run, and the cycle from which none has been forgotten.
+  bookings: ProofOnly<List<Booking>> = proof_only([]),
+  pub readonly known_from: ProofOnly<Int> = proof_only(0),
 }
+  // No cycle ever starts more instructions than the width, across all blocks.
+  claim every cycle: Cycle { started_in(@bookings, cycle) <= @width }
+  claim every cycle: Cycle {
+    cycle < @known_from or started_in(@bookings, cycle) + @room(cycle) == @width
+  }
+  claim every cycle: Cycle { cycle < @end or not @left.has(cycle) }
+
+data Booking { cycle: Cycle, count: Room }
 
 pub type Room = Int where 0 <= it <= slot_count
 
@@ -32,15 +43,26 @@ pub fn Calendar.first_with_room(self, from: Cycle) -> Cycle {
 
 // Unless the cycle is shared, no block will ask about it again, so the booking isn't kept.
 internal inline fn Calendar.book(edit self, cycle: Cycle, count: Room, is_shared: Bool = true) {
-  proved require cycle < Int.max_value(), count <= @room(cycle)
+  proved require @known_from <= cycle < Int.max_value(), count <= @room(cycle)
   claim @end <= if is_shared { max(old @end, cycle + 1) } else { old @end }
+  claim @known_from == if is_shared { old @known_from } else { cycle + 1 }
 
-  if not is_shared or count == 0 { return }
-  @left[cycle] = @room(cycle) - count
-  @end = max(@end, cycle + 1)
+  if not is_shared {
+    @known_from = proof_only(cycle + 1)
+  } else if count > 0 {
+    @left[cycle] = @room(cycle) - count
+    @end = max(@end, cycle + 1)
+  }
+
+  @bookings = proof_only(@bookings + [Booking { cycle, count }])
 }
 
 // Drops the bookings that no block can ask about any more.
 pub fn Calendar.forget_before(edit self, cycle: Cycle) {
+  @known_from = proof_only(max(@known_from, cycle))
   @left.retain((booked, _) => booked >= cycle)
+}
+
+spec fn started_in(bookings: [Booking], cycle: Int) -> Int {
+  bookings.sum(booking => if booking.cycle == cycle { Int(booking.count) } else { 0 })
 }

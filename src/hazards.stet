@@ -24,7 +24,7 @@ pub type Hazards {
   claim every slot in 0..slot_count { @arrivals[slot] <= @clear_from }
 
 pub fn Hazards.new(timing: Timing) -> Hazards {
-  claim result.clear_from == 0 and result.suits(timing)
+  claim result.clear_from == 0 and result.suits(timing, 0, 0)
 
   Hazards { calendar: Calendar.new(timing.issue_width) }
 }
@@ -96,8 +96,10 @@ internal inline fn Hazards.note_moves(
   later: Cycle,
   overlaps: Bool,
 ) {
-  proved require cycle < later, started.count_ones() <= @calendar.room(cycle)
+  proved require @calendar.known_from <= cycle < later,
+    started.count_ones() <= @calendar.room(cycle)
   claim @clear_from == if overlaps { max(old @clear_from, later) } else { old @clear_from }
+  claim @calendar.known_from == if overlaps { old @calendar.known_from } else { cycle + 1 }
 
   @calendar.book(cycle, started.count_ones(), is_shared: overlaps)
   if not overlaps { return }
@@ -161,6 +163,13 @@ pub spec fn is_willing(block: WiredBlock, ready: Mask, arrived: Mask, slot: Slot
     and block.nodes[slot].earlier_stores & ~arrived == 0
 }
 
-pub spec fn Hazards.suits(self, timing: Timing) -> Bool {
-  @calendar.width == timing.issue_width and (timing.in_flight > 1 or @clear_from == 0)
+// Whether this record serves a timing, when the youngest block has run from one cycle until
+// another.
+pub spec fn Hazards.suits(self, timing: Timing, from: Int, until: Int) -> Bool {
+  @calendar.width == timing.issue_width
+    and if timing.in_flight > 1 {
+      @calendar.known_from <= from
+    } else {
+      @calendar.known_from <= until and @clear_from == 0
+    }
 }

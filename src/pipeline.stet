@@ -43,7 +43,9 @@ internal inline fn Pipeline.fetch(
   // With a `proved require` here, `stet add` would report the two indexes as unproved.
   require number < blocks.size, (@youngest else 0) < blocks.size
   proved require @is_drained(), hazards.clear_from <= @end <= Int.max_value() - slot_count
-  claim @fetch_end <= @end + slot_count and @frames.are_free_by(@end) and @youngest == number
+  claim old @fetch_end <= @fetch_end <= @end + slot_count
+    and @frames.are_free_by(@end)
+    and @youngest == number
   claim @has_its_frame()
   claim if result is some(discarded) { 0 <= discarded <= max_discarded }
   claim if @timing.in_flight == 1 or @timing.predictor != :last { result is none }

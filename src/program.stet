@@ -143,7 +143,8 @@ pub fn Program.run(
     }
 
     invariant window.is_reusable()
-    invariant hazards.suits(timing) and hazards.clear_from <= pipeline.end
+    invariant hazards.suits(timing, pipeline.fetch_end, pipeline.end)
+    invariant hazards.clear_from <= pipeline.end
     invariant pipeline.timing == timing and pipeline.is_drained()
     invariant if pipeline.youngest is some(youngest) { youngest < @blocks.size }
     invariant after_blocks(@source(), old machine, report.committed) == machine

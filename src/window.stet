@@ -2,6 +2,7 @@
 // It only reads the registers and the memory. Changing them is left to the commit.
 
 import ./alu
+import ./calendar { Room }
 import ./dataflow {
   Signal, Start, Word, is_canceled, nothing_more_comes, received, sent_by, signals_are_settled,
   signals_suit_their_slots, stores_are_settled, width_of, word_has_bytes,
@@ -83,9 +84,9 @@ internal inline fn Window.execute(
 ) -> Scoreboard {
   spec unhindered = max(from, old hazards.clear_from)
   proved require max(from, hazards.clear_from) + max_window_cycles <= Int.max_value()
-  proved require hazards.suits(timing), overlaps == (timing.in_flight > 1)
+  proved require hazards.suits(timing, from, from), overlaps == (timing.in_flight > 1)
   proved require @is_reusable()
-  claim @is_reusable(), hazards.suits(timing)
+  claim @is_reusable(), hazards.suits(timing, from, result.cycle)
   claim result.start == Start { block: block.source, registers, memory }
 
   // Whatever has arrived is this block's own token, and so are the queued stores.
@@ -122,13 +123,13 @@ internal inline fn Window.execute(
     invariant @is_consistent(board, block) and board.moves_left(slot_count) <= max_passes - pass
     invariant from <= board.cycle <= unhindered + pass * max_latency
     invariant @is_due_by(board, unhindered + pass * max_latency)
-    invariant hazards.suits(timing)
+    invariant hazards.suits(timing, from, board.cycle)
       and hazards.clear_from <= max(old hazards.clear_from, board.cycle)
 
     if block.outputs & ~board.arrived == 0 { break }
 
     prove is_below(board.ready(), block.nodes.size)
-    var ready = board.ready(), room: Int = timing.issue_width
+    var ready = board.ready(), room: Room = timing.issue_width
     if overlaps and board.cycle < hazards.clear_from {
       board.cycle = @end_of_stall(board, block, hazards)
       ready = hazards.released(block, ready, board.cycle)
@@ -140,6 +141,7 @@ internal inline fn Window.execute(
     waiting = board.waiting
     var canceled = waiting & board.doomed
     spec began = board
+    proof ready_slots_are_ready(began)
     prove canceled != 0 or began.can_go_on(block, ready, room)
     prove room == hazards.calendar.room(board.cycle)
 
@@ -154,24 +156,7 @@ internal inline fn Window.execute(
       @cancel(edit board, block, slot, arrived)
     }
 
-    spared = board.waiting
-    while ready != 0 and room > 0 {
-      invariant @is_consistent(board, block) and board.is_partway_from(began, ready)
-      invariant @is_due_by(board, unhindered + (pass + 1) * max_latency)
-      invariant board.waiting < waiting
-        or (board == began and waiting & began.doomed == 0 and began.can_go_on(block, ready, room))
-      invariant room >= 0
-        and (spared & ~board.waiting).count_ones() + room == hazards.calendar.room(board.cycle)
-      invariant is_within(board.waiting, spared)
-
-      slot = pop_first(edit ready)
-      proof earlier_stores_are_awaited(block, arrived, slot)
-      if block.nodes[slot].earlier_stores & ~arrived != 0 { continue }
-      proof ready_slot_stays_ready(began, board.arrived, slot)
-      proof one_more_slot(spared, board.waiting, slot)
-      @issue(edit board, block, slot, registers, memory, timing)
-      room -= 1
-    }
+    started = @issue_up_to(room, edit board, block, ready, arrived, registers, memory, timing)
 
     // An idle block is stuck, unless a token is still to come.
     is_idle = board.waiting == waiting
@@ -181,7 +166,7 @@ internal inline fn Window.execute(
       break
     }
 
-    (cycle, started) = (board.cycle, spared & ~board.waiting)
+    cycle = board.cycle
     @advance(edit board, block, is_idle)
     outputs = block.outputs & board.arrived & ~arrived
     hazards.note_moves(started, cycle, outputs, board.cycle, overlaps)
@@ -219,6 +204,55 @@ inline fn Window.end_of_stall(
   opening = hazards.calendar.first_with_room(max(board.cycle, hazards.release(block, slot)))
   lands_first = board.in_flight != 0 and @due[@next_to_arrive(board.in_flight)] <= opening
   if lands_first { board.cycle } else { opening }
+}
+
+// Issues the lowest of the `ready` slots, as many as there's room for, and returns those. `arrived`
+// has the tokens that had come when the cycle began.
+inline fn Window.issue_up_to(
+  edit self,
+  room: Room,
+  edit board: Scoreboard,
+  block: WiredBlock,
+  ready: Mask,
+  arrived: Mask,
+  registers: [Int; register_count],
+  memory: [u8],
+  timing: Timing,
+) -> Mask {
+  spec was = old board
+  proved require @is_consistent(board, block), board.cycle <= last_issue_cycle
+  proved require board.start.registers == registers, board.start.memory == memory
+  proved require is_within(ready, board.waiting), is_within(arrived, board.arrived)
+  proved require every slot in 0..slot_count {
+    not has_bit(ready, slot) or is_ready(board.start, arrived, slot)
+  }
+
+  claim @is_consistent(board, block),
+    board.is_partway_from(was, 0),
+    @has_new_dues(board, old self, was)
+  claim result == was.waiting & ~board.waiting, result.count_ones() <= room
+  claim board.waiting < was.waiting or (board == was and not can_issue(block, ready, arrived, room))
+
+  waiting = board.waiting
+  var untried = ready, left: Int = room
+  while untried != 0 and left > 0 {
+    invariant @is_consistent(board, block) and board.is_partway_from(was, 0)
+    invariant is_within(untried, ready) and is_within(untried, board.waiting)
+    invariant @has_new_dues(board, old self, was)
+    invariant left >= 0 and (waiting & ~board.waiting).count_ones() + left == room
+    invariant board.waiting < waiting
+      or (board == was
+        and can_issue(block, untried, arrived, left) == can_issue(block, ready, arrived, room))
+
+    slot = pop_first(edit untried)
+    proof earlier_stores_are_awaited(block, arrived, slot)
+    if block.nodes[slot].earlier_stores & ~arrived != 0 { continue }
+    proof one_more_slot(waiting, board.waiting, slot)
+    @issue(edit board, block, slot, registers, memory, timing)
+    left -= 1
+  }
+
+  waiting & ~board.waiting
 }
 
 inline fn Scoreboard.ready(self) -> Mask {

@@ -178,9 +178,11 @@ proof fn doomed_slot_is_empty(board: Scoreboard, slot: Slot) {
   unfold board.start.reaction(board.start.signals(), slot)
 }
 
-proof fn ready_slot_stays_ready(board: Scoreboard, arrived: Mask, slot: Slot) {
-  require board.knows_inputs(), has_bit(board.ready(), slot), is_within(board.arrived, arrived)
-  claim is_ready(board.start, arrived, slot)
+proof fn ready_slots_are_ready(board: Scoreboard) {
+  require board.knows_inputs()
+  claim every slot in 0..slot_count {
+    not has_bit(board.ready(), slot) or is_ready(board.start, board.arrived, slot)
+  }
 }
 
 proof fn causes_are_instructions(window: Window, board: Scoreboard, block: WiredBlock) {
@@ -250,6 +252,15 @@ spec fn Window.is_due_by(self, board: Scoreboard, cycle: Int) -> Bool {
   }
 }
 
+// Whether each token in flight is due when it was before, or else has just set off.
+spec fn Window.has_new_dues(self, board: Scoreboard, old_window: Window, was: Scoreboard) -> Bool {
+  every slot in 0..slot_count {
+    not has_bit(board.in_flight, slot)
+      or (has_bit(was.in_flight, slot) and @due[slot] == old_window.due[slot])
+      or board.cycle < @due[slot] <= board.cycle + max_latency
+  }
+}
+
 // What holds partway through a cycle, while the slots in `ready` are still to be tried.
 spec fn Scoreboard.is_partway_from(self, began: Scoreboard, ready: Mask) -> Bool {
   @start == began.start
@@ -271,7 +282,11 @@ spec fn Scoreboard.cannot_move(self, block: WiredBlock) -> Bool {
 spec fn Scoreboard.can_go_on(self, block: WiredBlock, untried: Mask, room: Int) -> Bool {
   @in_flight != 0
     or (every slot in 0..slot_count { not is_willing(block, @ready(), @arrived, slot) })
-    or (room > 0 and any slot in 0..slot_count { is_willing(block, untried, @arrived, slot) })
+    or can_issue(block, untried, @arrived, room)
+}
+
+spec fn can_issue(block: WiredBlock, ready: Mask, arrived: Mask, room: Int) -> Bool {
+  room > 0 and any slot in 0..slot_count { is_willing(block, ready, arrived, slot) }
 }
 
 proof fn unwilling_slots_await_stores(board: Scoreboard, block: WiredBlock) {
