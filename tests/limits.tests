@@ -23,6 +23,39 @@ test "a chain through all 64 slots, from the last to the first" {
   expect machine.registers[1] == 5
 }
 
+// A full block that jumps to itself at once, and passes r1 through 62 divisions.
+fn slow_loop() -> Text {
+  var source = "block a writes r1\njump a\nread r1 -> d0.left\n"
+  for n in 0..61 { source.add("d{n}: div #1 -> d{n + 1}.left\n") }
+  source + "d61: div #1 -> r1\n"
+}
+
+test "a read outwaits seven of the slowest blocks" {
+  var machine = Machine {}
+  timing = Timing { ..slowest, in_flight: 8, predictor: :perfect }
+  cycles = 64 + 1 + 20 * (1 + 62 * 65_535) + 65_535
+  expect Program.new(assemble(slow_loop())).run(edit machine, 20, timing)
+    == Report { stop: :block_limit, committed: 20, cycles, fetched: 1280, executed: 1280 }
+}
+
+test "eight full blocks share a width of 1" {
+  var machine = Machine {}
+  timing = Timing { fetch_width: 64, issue_width: 1, in_flight: 8, predictor: :perfect }
+  program = Program.new(assemble("block a\n" + "constant #0\n".repeat(63) + "jump a"))
+  expect program.run(edit machine, 20, timing) is Report { cycles: 1282, executed: 1280, .. }
+}
+
+test "one wrong guess discards seven full blocks" {
+  var source = "block first\nconstant #2 -> d.left\nd: div #1 -> j.left\nj: jump\n"
+  for n in 0..9 {
+    source.add("block b{n}\nhalt\n" + "constant #0\n".repeat(63))
+  }
+
+  var machine = Machine {}
+  report = Program.new(assemble(source)).run(edit machine, 2, Timing { ..slowest, in_flight: 8 })
+  expect report is Report { stop: :halted, mispredicted: 1, discarded: 448, .. }
+}
+
 test "a block writes all 32 registers" {
   var header = "block a writes", body = "constant #-1 -> n0.left\nn32: move\nhalt\n"
   for n in 0..32 {
