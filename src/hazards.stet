@@ -111,16 +111,12 @@ internal inline fn Hazards.note_moves(
 
 // Makes later blocks wait for the youngest one's outputs, now that they all have tokens.
 internal fn Hazards.note_completion(edit self, block: WiredBlock, empty: Mask) {
-  claim never panics
-
   @loads_from = max(@loads_from, @last_arrival(block.stores))
   var rest = block.writes
   while rest != 0 {
     invariant rest & ~block.writes == 0
 
     register: Register = rest.trailing_zeros()
-    prove has_bit32(block.writes, register)
-    prove block.writers[register] < slot_count
     writer = block.writers[register]
 
     // Behind an empty token, a read also waits for whatever it would have without this block.

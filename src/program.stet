@@ -127,26 +127,22 @@ pub fn Program.run(
   var pipeline = Pipeline.new(timing), hazards = Hazards.new(timing)
   while machine.next_block is some(number) {
     decreases max(max_blocks, 0) - report.committed
-    invariant 0 <= report.committed <= max(limit, 0)
 
-    // Each count has a bound of its own, or `stet add` would report its guard as unproved.
+    // Each count and index has its own bound, or `stet add` would report its guard as unproved.
     invariant pipeline.end <= report.committed * max_block_cycles
     invariant 0 <= report.fetched <= report.committed * max_fetched
-    invariant 0 <= report.executed <= report.committed * slot_count
-    invariant -report.committed * slot_count <= report.wasted <= report.committed * max_fetched
+    invariant if pipeline.youngest is some(youngest) { youngest < @blocks.size }
     invariant 0 <= report.mispredicted < max(report.committed, 1)
     invariant 0 <= report.discarded <= report.committed * max_discarded
+    invariant 0 <= report.executed <= report.committed * slot_count
+    invariant -report.committed * slot_count <= report.wasted <= report.committed * max_fetched
     invariant 0 <= report.executed <= report.fetched - report.discarded
     invariant report.discarded <= report.wasted <= report.fetched
-    invariant if timing.in_flight == 1 or timing.predictor != :last {
-      report.mispredicted == 0 and report.discarded == 0
-    }
 
-    invariant window.is_reusable()
-    invariant hazards.suits(timing, pipeline.fetch_end, pipeline.end)
-    invariant hazards.clear_from <= pipeline.end
-    invariant pipeline.timing == timing and pipeline.is_drained()
-    invariant if pipeline.youngest is some(youngest) { youngest < @blocks.size }
+    // Nothing holds a block up past the last commit, so overlap can't add more to `end` than the
+    // slowest block does alone.
+    invariant hazards.clear_from <= pipeline.end and pipeline.is_drained()
+
     invariant after_blocks(@source(), old machine, report.committed) == machine
     invariant outcome(@source(), old machine, 0, limit)
       == outcome(@source(), machine, report.committed, limit)

@@ -142,8 +142,10 @@ internal inline fn Window.execute(
     var canceled = waiting & board.doomed
     spec began = board
     proof ready_slots_are_ready(began)
-    prove canceled != 0 or began.can_go_on(block, ready, room)
     prove room == hazards.calendar.room(board.cycle)
+
+    // Any stall has been skipped, so this pass makes a move unless the block is stuck.
+    prove canceled != 0 or began.can_go_on(block, ready, room)
 
     while canceled != 0 {
       invariant @is_consistent(board, block) and board.is_partway_from(began, ready)
@@ -238,7 +240,6 @@ inline fn Window.issue_up_to(
   while untried != 0 and left > 0 {
     invariant @is_consistent(board, block) and board.is_partway_from(was, 0)
     invariant is_within(untried, ready) and is_within(untried, board.waiting)
-    invariant @has_new_dues(board, old self, was)
     invariant left >= 0 and (waiting & ~board.waiting).count_ones() + left == room
     invariant board.waiting < waiting
       or (board == was

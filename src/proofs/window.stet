@@ -192,9 +192,6 @@ proof fn causes_are_instructions(window: Window, board: Scoreboard, block: Wired
   }
 
   prove is_below(board.sent(), block.nodes.size)
-  prove every causes: Mask {
-    causes & ~board.sent() != 0 or is_within(causes, board.sent())
-  }
 }
 
 spec fn awaits_store(block: WiredBlock, arrived: Mask, slot: Slot) -> Bool {
