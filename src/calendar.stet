@@ -7,18 +7,20 @@ pub type Calendar {
   pub readonly width: PerCycle,
   // The width that's left, in just those cycles that have a booking, since latencies can be long.
   left: Map<Int, Room> = Map(),
+  // Earlier cycles are forgotten, and so can't be booked.
+  begin: Cycle = 0,
   // Nothing is booked in this cycle or any later one.
   pub readonly end: Cycle = 0,
-  // Every booking of this run, and the cycle from which none has been forgotten.
+  // Every booking of this run, including those that are forgotten.
   bookings: ProofOnly<List<Booking>> = proof_only([]),
-  pub readonly known_from: ProofOnly<Int> = proof_only(0),
 }
   // No cycle ever starts more instructions than the width, across all blocks.
   claim every cycle: Cycle { started_in(@bookings, cycle) <= @width }
   claim every cycle: Cycle {
-    cycle < @known_from or started_in(@bookings, cycle) + @room(cycle) == @width
+    cycle < @begin or started_in(@bookings, cycle) + @room(cycle) == @width
   }
   claim every cycle: Cycle { cycle < @end or not @left.has(cycle) }
+  claim @begin <= @end
 
 data Booking { cycle: Cycle, count: Room }
 
@@ -28,7 +30,7 @@ pub fn Calendar.new(width: PerCycle) -> Calendar { Calendar { width } }
 
 // How many more instructions may start in a cycle.
 pub inline fn Calendar.room(self, cycle: Cycle) -> Room {
-  if cycle >= @end { @width } else { @left.get(cycle) else @width }
+  if cycle >= @end { @width } else if cycle < @begin { 0 } else { @left.get(cycle) else @width }
 }
 
 pub fn Calendar.first_with_room(self, from: Cycle) -> Cycle {
@@ -41,25 +43,20 @@ pub fn Calendar.first_with_room(self, from: Cycle) -> Cycle {
   max(from, @end)
 }
 
-// Unless the cycle is shared, no block will ask about it again, so the booking isn't kept.
-internal inline fn Calendar.book(edit self, cycle: Cycle, count: Room, is_shared: Bool = true) {
-  proved require @known_from <= cycle < Int.max_value(), count <= @room(cycle)
-  claim @end <= if is_shared { max(old @end, cycle + 1) } else { old @end }
-  claim @known_from == if is_shared { old @known_from } else { cycle + 1 }
+internal fn Calendar.book(edit self, cycle: Cycle, count: Room) {
+  proved require cycle < Int.max_value(), count <= @room(cycle)
+  claim @end <= max(old @end, cycle + 1)
 
-  if not is_shared {
-    @known_from = proof_only(cycle + 1)
-  } else if count > 0 {
-    @left[cycle] = @room(cycle) - count
-    @end = max(@end, cycle + 1)
-  }
-
+  if count == 0 { return }
+  @left[cycle] = @room(cycle) - count
+  @end = max(@end, cycle + 1)
   @bookings = proof_only(@bookings + [Booking { cycle, count }])
 }
 
 // Drops the bookings that no block can ask about any more.
 pub fn Calendar.forget_before(edit self, cycle: Cycle) {
-  @known_from = proof_only(max(@known_from, cycle))
+  @begin = max(@begin, cycle)
+  @end = max(@end, cycle)
   @left.retain((booked, _) => booked >= cycle)
 }
 

@@ -24,7 +24,7 @@ pub type Hazards {
   claim every slot in 0..slot_count { @arrivals[slot] <= @clear_from }
 
 pub fn Hazards.new(timing: Timing) -> Hazards {
-  claim result.clear_from == 0 and result.suits(timing, 0, 0)
+  claim result.clear_from == 0 and result.calendar.width == timing.issue_width
 
   Hazards { calendar: Calendar.new(timing.issue_width) }
 }
@@ -84,26 +84,24 @@ internal fn Hazards.first_released(self, block: WiredBlock, ready: Mask, arrived
 }
 
 // Records that a new block runs from this cycle, so that none will ask about an earlier one.
-pub fn Hazards.note_beginning(edit self, cycle: Cycle) { @calendar.forget_before(cycle) }
+pub fn Hazards.note_beginning(edit self, cycle: Cycle) {
+  @clear_from = max(@clear_from, cycle)
+  @calendar.forget_before(cycle)
+}
 
 // Records that the youngest block started some instructions in one cycle, and that some of its
 // outputs then got their tokens, in a `later` one.
-internal inline fn Hazards.note_moves(
+internal fn Hazards.note_moves(
   edit self,
   started: Mask,
   cycle: Cycle,
   outputs: Mask,
   later: Cycle,
-  overlaps: Bool,
 ) {
-  proved require @calendar.known_from <= cycle < later,
-    started.count_ones() <= @calendar.room(cycle)
-  claim @clear_from == if overlaps { max(old @clear_from, later) } else { old @clear_from }
-  claim @calendar.known_from == if overlaps { old @calendar.known_from } else { cycle + 1 }
+  proved require cycle < later, started.count_ones() <= @calendar.room(cycle)
+  claim @clear_from == max(old @clear_from, later)
 
-  @calendar.book(cycle, started.count_ones(), is_shared: overlaps)
-  if not overlaps { return }
-
+  @calendar.book(cycle, started.count_ones())
   @clear_from = max(@clear_from, later)
   var rest = outputs
   while rest != 0 { @arrivals[pop_first(edit rest)] = later }
@@ -157,15 +155,4 @@ pub spec fn is_willing(block: WiredBlock, ready: Mask, arrived: Mask, slot: Slot
   has_bit(ready, slot)
     and slot < block.nodes.size
     and block.nodes[slot].earlier_stores & ~arrived == 0
-}
-
-// Whether this record serves a timing, when the youngest block has run from one cycle until
-// another.
-pub spec fn Hazards.suits(self, timing: Timing, from: Int, until: Int) -> Bool {
-  @calendar.width == timing.issue_width
-    and if timing.in_flight > 1 {
-      @calendar.known_from <= from
-    } else {
-      @calendar.known_from <= until and @clear_from == 0
-    }
 }

@@ -71,9 +71,9 @@ internal inline fn Machine.step(
   from: Cycle,
 ) -> Step {
   spec start = start_of(block.source, old self)
-  proved require window.is_reusable(), hazards.suits(timing, from, from)
+  proved require window.is_reusable(), hazards.calendar.width == timing.issue_width
   proved require max(from, hazards.clear_from) + max_window_cycles <= Int.max_value()
-  claim window.is_reusable(), hazards.suits(timing, from, result.finish)
+  claim window.is_reusable(), hazards.calendar.width == timing.issue_width
   claim from <= result.finish <= max(from, old hazards.clear_from) + max_window_cycles
   claim hazards.clear_from <= max(old hazards.clear_from, result.finish)
 

@@ -1,4 +1,7 @@
 // When each block is fetched and committed. This never sees the machine, so it can't change it.
+//
+// `fetch` and `retire` aren't inline, and claim all that `run` needs of them. When its proof had to
+// look inside, an importer's `claim never panics` failed, which only slow/importer.sh shows.
 
 import ./frames { Frame, Frames }
 import ./hazards { Hazards }
@@ -26,7 +29,10 @@ pub type Pipeline {
   claim @frames.count == @timing.in_flight and @frame < @frames.count
 
 pub fn Pipeline.new(timing: Timing) -> Pipeline {
-  claim result.timing == timing and result.end == 0 and result.is_drained()
+  claim result.timing == timing
+    and result.end == 0
+    and result.youngest is none
+    and result.is_drained()
 
   Pipeline { timing, frames: Frames.new(timing.in_flight) }
 }
@@ -34,7 +40,7 @@ pub fn Pipeline.new(timing: Timing) -> Pipeline {
 // Fetches the block that really comes next. If a wrong guess came first, it returns the number of
 // instructions that were discarded. The guess is only played out now that there's a next block, so
 // there's never one behind the block that ends a run.
-internal inline fn Pipeline.fetch(
+internal fn Pipeline.fetch(
   edit self,
   blocks: [WiredBlock],
   number: Size,
@@ -43,13 +49,13 @@ internal inline fn Pipeline.fetch(
   // With a `proved require` here, `stet add` would report the two indexes as unproved.
   require number < blocks.size, (@youngest else 0) < blocks.size
   proved require @is_drained(), hazards.clear_from <= @end <= Int.max_value() - slot_count
-  claim old @fetch_end <= @fetch_end <= @end + slot_count
-    and @frames.are_free_by(@end)
-    and @youngest == number
+  claim never panics
+  claim terminates
+  claim @fetch_end <= @end + slot_count and @frames.are_free_by(@end) and @youngest == number
   claim @has_its_frame()
   claim if result is some(discarded) { 0 <= discarded <= max_discarded }
   claim if @timing.in_flight == 1 or @timing.predictor != :last { result is none }
-  claim if @timing.in_flight == 1 { @fetch_end == @end + @fetch_cycles(blocks[number]) }
+  claim if @timing.in_flight == 1 { @fetch_start == @end }
 
   frame = @frames.after(@frame)
   var start = max(@fetch_end, @frames.free_from[frame]), discarded: Int? = none
@@ -114,9 +120,12 @@ inline fn Pipeline.fetch_cycles(self, block: WiredBlock) -> Int {
 }
 
 // Lets the youngest block leave, after the older ones. It finished running at `finish`.
-internal inline fn Pipeline.retire(edit self, finish: Cycle, commits: Bool) {
+internal fn Pipeline.retire(edit self, finish: Cycle, commits: Bool) {
   proved require @has_its_frame(), @fetch_end <= finish, @frames.are_free_by(@end)
   proved require max(@end, finish) + @timing.commit <= Int.max_value()
+  claim never panics
+  claim terminates
+  claim max(old @end, finish) <= @end <= max(old @end, finish) + @timing.commit
   claim @is_drained()
 
   @end = max(@end, finish) + if commits { Int(@timing.commit) } else { 0 }

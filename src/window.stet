@@ -84,9 +84,9 @@ internal inline fn Window.execute(
 ) -> Scoreboard {
   spec unhindered = max(from, old hazards.clear_from)
   proved require max(from, hazards.clear_from) + max_window_cycles <= Int.max_value()
-  proved require hazards.suits(timing, from, from), overlaps == (timing.in_flight > 1)
+  proved require hazards.calendar.width == timing.issue_width, overlaps == (timing.in_flight > 1)
   proved require @is_reusable()
-  claim @is_reusable(), hazards.suits(timing, from, result.cycle)
+  claim @is_reusable(), hazards.calendar.width == timing.issue_width
   claim result.start == Start { block: block.source, registers, memory }
 
   // Whatever has arrived is this block's own token, and so are the queued stores.
@@ -123,7 +123,7 @@ internal inline fn Window.execute(
     invariant @is_consistent(board, block) and board.moves_left(slot_count) <= max_passes - pass
     invariant from <= board.cycle <= unhindered + pass * max_latency
     invariant @is_due_by(board, unhindered + pass * max_latency)
-    invariant hazards.suits(timing, from, board.cycle)
+    invariant hazards.calendar.width == timing.issue_width
       and hazards.clear_from <= max(old hazards.clear_from, board.cycle)
 
     if block.outputs & ~board.arrived == 0 { break }
@@ -142,7 +142,7 @@ internal inline fn Window.execute(
     var canceled = waiting & board.doomed
     spec began = board
     proof ready_slots_are_ready(began)
-    prove room == hazards.calendar.room(board.cycle)
+    prove not overlaps or room == hazards.calendar.room(board.cycle)
 
     // Any stall has been skipped, so this pass makes a move unless the block is stuck.
     prove canceled != 0 or began.can_go_on(block, ready, room)
@@ -171,7 +171,7 @@ internal inline fn Window.execute(
     cycle = board.cycle
     @advance(edit board, block, is_idle)
     outputs = block.outputs & board.arrived & ~arrived
-    hazards.note_moves(started, cycle, outputs, board.cycle, overlaps)
+    if overlaps { hazards.note_moves(started, cycle, outputs, board.cycle) }
     proof progress_uses_a_move(board, began)
   }
 
@@ -224,6 +224,7 @@ inline fn Window.issue_up_to(
   spec was = old board
   proved require @is_consistent(board, block), board.cycle <= last_issue_cycle
   proved require board.start.registers == registers, board.start.memory == memory
+  proved require room <= timing.issue_width
   proved require is_within(ready, board.waiting), is_within(arrived, board.arrived)
   proved require every slot in 0..slot_count {
     not has_bit(ready, slot) or is_ready(board.start, arrived, slot)
