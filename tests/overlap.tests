@@ -177,3 +177,18 @@ test "a block isn't stuck until what it waits for in older blocks has come" {
   report = run(source, edit machine, Timing { in_flight: 2 })
   expect report.stop == :stuck(:unaccounted(2)) and counts(report) == [1, 18, 7, 6, 4, 0, 0]
 }
+
+test "nothing is guessed if the exit is known in the cycle that a fetch could begin" {
+  // Block b's exit is known at cycle 3, just as block a's commit ends.
+  source = "block a | jump b | block b | jump d | block c | halt | block d | halt"
+  var one = Machine {}, other = Machine {}
+  expect counts(run(source, edit one, Timing { in_flight: 2 })) == [3, 6, 3, 3, 0, 0, 0]
+  expect counts(run(source, edit other, Timing { in_flight: 3 })) == [3, 6, 4, 3, 1, 1, 1]
+}
+
+test "a turn that needed no guess still goes into the history" {
+  var machine = Machine {}
+  report =
+    run(slow_write + "block b | jump b", edit machine, Timing { in_flight: 2 }, max_blocks: 4)
+  expect counts(report) == [4, 19, 6, 6, 0, 0, 0]
+}
