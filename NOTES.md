@@ -19,5 +19,5 @@ ISA.md gives the processor's rules. Beyond those:
 - Running a machine that has halted does nothing, and reports `halted`. Set `next_block` to start it again.
 - A `max_blocks` of 0 or less runs nothing. A program that halts in its last allowed block reports `halted`.
 - A `max_blocks` above `max_blocks_per_run`, which is a little over a trillion, counts as that. The run reports `block_limit` there, and another carries on.
-- A report counts only its own call of `run`, which starts at cycle 0, with nothing in flight and no history.
+- A report counts only its own call of `run`.
 - An empty image is a program with no blocks, and starting it reports `bad_start`.

@@ -1,6 +1,6 @@
 # blockproc
 
-A Stet package that checks and runs programs for an invented block-at-a-time processor. A block of up to 64 instructions succeeds or fails as one step. Its instructions pass values straight to each other, and untaken conditions send empty tokens, so a few bit masks can tell when it's complete. A run gives you the results, the cycles and the wasted instructions.
+A Stet package that checks and runs programs for an invented block-at-a-time processor. A block of up to 64 instructions succeeds or fails as one step. Its instructions pass values straight to each other, and untaken conditions send empty tokens, so a few bit masks can tell when it's complete. Up to 8 blocks can overlap, with their exits guessed. A run gives you the results, the cycles and the wasted instructions.
 
 [ISA.md](ISA.md) has the instructions, the timing, and the binary and text formats.
 
@@ -43,14 +43,16 @@ fn main() {
 
 Always look at `report.stop`, which is `halted`, `block_limit`, `bad_start`, `faulted(…)` or `stuck(…)`. The machine is left as the last committed block left it, so another `run` carries on, and a `max_blocks` of 1 takes a single step. The report also counts `committed` blocks, `cycles`, and `fetched`, `executed` and `wasted` instructions.
 
-A compiler can skip the text, and build `Block` and `Instruction` values. Putting 65 instructions in a `Block` panics, so use `Instructions.of(list)` to test whether they fit. Making a `Timing` outside ISA.md's ranges panics too, so test a number from outside with `PerCycle.of(width)` or `Latency.of(cycles)`.
+Blocks run one at a time unless you ask for more, as in `Timing { in_flight: 4, predictor: :last }`. The other predictors are `:perfect` and `:wait`. The report then counts `mispredicted` exits, and the instructions that were `discarded` behind them. Each `run` starts with nothing in flight and no history, so take your counts from one long run, and not from single steps.
 
-demo/main.stet compares a branching loop with a predicated one, and shows a fault. bench/main.stet times the package. slow/importer.sh adds it to a new project and runs the example above, so run that after changing a claim.
+A compiler can skip the text, and build `Block` and `Instruction` values. Putting 65 instructions in a `Block` panics, so use `Instructions.of(list)` to test whether they fit. Making a `Timing` outside ISA.md's ranges panics too, so test a number from outside with `PerCycle.of(width)`, `Latency.of(cycles)` or `InFlight.of(blocks)`.
+
+demo/main.stet compares a branching loop with a predicated one, alone and under each predictor, and shows a fault. bench/main.stet times the package. slow/importer.sh adds it to a new project and runs the example above, so run that after changing a claim.
 
     stet build demo/main.stet -o tmp/demo && tmp/demo
     stet build bench/main.stet -o tmp/bench && tmp/bench
 
-On one core, the benchmark simulated about 60 to 180 million instructions a second, and loaded 50,000 full blocks in 0.4 s and 440 MB.
+On one core, the benchmark simulated about 70 to 190 million instructions a second with one block in flight, and 25 to 50 million with eight. It loaded 50,000 full blocks in 0.4 s and 440 MB.
 
 ## What's proved
 `Program.run` is proved to give the registers, the memory, the next block, the number of commits and the reason for stopping that ISA.md's rules do, for every program, machine and timing. Three files state those rules, with no cycles and nothing carried between blocks but the machine: src/soundness.stet says which blocks may run, src/dataflow.stet which token each instruction sends, and src/ending.stet how a block ends. `outcome`, in src/program.stet, joins blocks into a run. In particular:
@@ -59,10 +61,13 @@ On one core, the benchmark simulated about 60 to 180 million instructions a seco
 - However a run stops, the machine holds just what the blocks before that point committed. A faulting or stuck block changes nothing.
 - A load issues only once every store with a lower number has sent its token, and sees the bytes of just those that executed. A commit makes the stores in numbered order.
 - No token or queued store that's left over from one block affects another's results.
-- The timing changes neither the results nor why a run stops. An output is reported as unaccounted only if it could never get a token.
+- The timing, with its overlap and its guesses, changes neither the results nor why a run stops. An output is reported as unaccounted only if it could never get a token, so waiting for an older block never makes a block stuck.
 - `Program.new` accepts just the blocks that ISA.md allows, and those are the blocks that run. The same goes for `Program.load`, of the blocks that `decode` reads.
 - `decode` reads back any blocks that `encode` writes. It accepts just the images that are whole blocks, one after another, and ignores none of their bits.
 - A run commits at most `max_blocks` blocks, and executes and wastes no more instructions than it fetched.
+- `mispredicted` and `discarded` are 0 unless blocks overlap and the predictor is `last`. A run has no more wrong guesses than blocks that another followed. Its `discarded` instructions are no more than it wasted, or than it fetched and didn't execute.
+- With `in_flight` at 1, a block's fetch begins just as the last commit ends.
+- Of the blocks that are recorded as in flight, no more than `in_flight` share a cycle. No block starts more than `issue_width` instructions in a cycle, and nor do the starts that overlapping blocks record add up to more. That every block and every start is recorded, at the right cycle, is only tested.
 - Nothing in the package can panic or loop forever, whatever text, bytes, blocks, machine or timing it's given.
 
 ## Where the proofs stop
@@ -75,6 +80,7 @@ No rule rests on a check at run time. A build still has some guards, which are p
 
 ## What's only tested
 - Each arithmetic opcode's answers, and the exact counts of cycles and of fetched, executed and wasted instructions. These match a slow, plain model, as the results do: on each opcode's edge cases, on random programs that stop in every way, and on images with flipped bits. The proofs would allow every one of those counts to be 0.
+- With overlap, those counts and the two about guesses: when a block is fetched, what's guessed, what a read or a load waits for, and who gets the width. They match cases worked by hand, and a second model that moves all the blocks in flight a cycle at a time. With `in_flight` at 1, under each predictor, they match the first model, which has no overlap.
 - Which flaw the checker names when it refuses a block, and the text of each message.
 - What the assembler makes of a text. Random programs are written out with awkward names, and read back.
 - That an instruction's bytes, the opcodes' numbers and the default timing are the ones that ISA.md gives.
