@@ -147,12 +147,11 @@ pub fn Program.run(
     invariant 0 <= report.committed <= max(limit, 0)
     invariant (pipeline.youngest is none) == (report.committed == 0)
     invariant report.stop == :halted
+    invariant window.is_reusable()
+    invariant pipeline.timing == timing and hazards.calendar.width == timing.issue_width
     invariant if timing.in_flight == 1 or timing.predictor != :last {
       report.mispredicted == 0 and report.discarded == 0
     }
-
-    invariant window.is_reusable()
-    invariant pipeline.timing == timing and hazards.calendar.width == timing.issue_width
 
     invariant after_blocks(@source(), old machine, report.committed) == machine
     invariant outcome(@source(), old machine, 0, limit)
