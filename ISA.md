@@ -86,7 +86,7 @@ Each run starts at cycle 0, with nothing in flight and no history. Whatever arri
 | `perfect` | Fetches the right block |
 | `last` | Guesses the block that really followed this one on its previous turn in this run, committed yet or not. With no such turn, it guesses this block's number plus 1. A guess of a block that doesn't exist fetches nothing, and is wrong |
 
-**Wrong guesses.** A wrong guess adds 1 to `mispredicted`. Fetching and guessing go on behind it, with the history that the wrong guess used, and add no more to `mispredicted`. Those blocks execute nothing and teach nothing. When the exit is known, each one whose fetch began in an earlier cycle is discarded, even if it's partly fetched, and the right block's fetch begins at once. All their instructions count in `discarded`, `fetched` and `wasted`.
+**Wrong guesses.** A wrong guess adds 1 to `mispredicted`. Fetching and guessing go on behind it, with the history that the wrong guess used, and add no more to `mispredicted`. Those blocks execute nothing and teach nothing. So a wrong path that returns to the mispredicted block repeats the guess. It doesn't end at a block that can only halt, or at `max_blocks`, so a run may fetch more blocks than that. When the exit is known, each block on the wrong path whose fetch began in an earlier cycle is discarded, even if it's partly fetched, and the right block's fetch begins at once. All their instructions count in `discarded`, `fetched` and `wasted`.
 
 **Executing.** Blocks share the issue width: the oldest block first, and then the lowest slot. A `read` waits for that register's token from the nearest older block in flight that declares it. If that's empty, it also waits for the next nearest, and so on. A load also waits for a token from every store of every older block, whatever its address. Neither wait delays canceling, or makes a block stuck.
 

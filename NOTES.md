@@ -1,8 +1,7 @@
 # Notes
 
 ## Open questions
-- **What does `last` guess when a wrong path comes back to the block whose exit it got wrong?** Here it makes the same wrong guess again, since "the same history" is taken to leave out the turn whose exit is still awaited. The other way is to count that turn, which would change `discarded`, `fetched` and `wasted`, but not `cycles`.
-- **Does a wrong path end at a block that can only halt, or at `max_blocks`?** Here it doesn't, since its blocks execute nothing, and so can't end the run. So a run may fetch more than `max_blocks` blocks.
+- **What if a store to a watched byte executes, and its block then faults or gets stuck?** The watch was asked to stop at any store that executes, with the block's stores in memory, but rules 1 and 2 say that this block can't commit. Here those rules win: the run reports `faulted` or `stuck`, just as it does without a watch, since no watched byte was written. Reporting `watched` would hide the failure.
 
 ## Rules that always hold
 1. My block commits only when every output that it declares has a value or an empty token, and exactly one exit has fired.
@@ -13,11 +12,13 @@
 6. No bytes that I load, and no block that I run, can crash or hang my program.
 7. No more than `in_flight` blocks are ever in flight, and no more than `issue_width` instructions start in a cycle, across all blocks.
 8. With `in_flight` at 1, under any predictor, a run's counts are the sums of its blocks' own, and `mispredicted` and `discarded` are 0.
+9. No watched byte ever changes without the run stopping at that block and naming a store that wrote a watched byte.
+10. If no store touches a watched byte, my results and counts are just as they are without a watch.
 
 ## Other rules
 ISA.md gives the processor's rules. Beyond those:
 - Running a machine that has halted does nothing, and reports `halted`. Set `next_block` to start it again.
-- A `max_blocks` of 0 or less runs nothing. A program that halts in its last allowed block reports `halted`.
+- A `max_blocks` of 0 or less runs nothing. A program that halts in its last allowed block reports `halted`, unless that block wrote a watched byte.
 - A `max_blocks` above `max_blocks_per_run`, which is a little over a trillion, counts as that. The run reports `block_limit` there, and another carries on.
-- A report counts only its own call of `run`.
+- A report counts only its own call of `run`, and a watch lasts only for that call.
 - An empty image is a program with no blocks, and starting it reports `bad_start`.
