@@ -14,6 +14,7 @@ import ./src/isa
 import ./src/machine
 import ./src/program
 import ./src/timing
+import ./src/watch
 
 // Blocks, as a compiler builds them.
 pub type Block = isa.Block
@@ -39,6 +40,7 @@ pub type PerCycle = timing.PerCycle
 pub type Latency = timing.Latency
 pub type InFlight = timing.InFlight
 pub type Predictor = timing.Predictor
+pub type Watch = watch.Watch
 pub const max_blocks_per_run: Int = program.max_blocks_per_run
 
 // Why they may be refused.

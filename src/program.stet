@@ -4,11 +4,12 @@ import ./binary { Damaged }
 import ./checker { Flaw, check_block }
 import ./ending { abort_of, after_commit, is_complete, start_of }
 import ./hazards { Hazards }
-import ./isa { Block, slot_count }
+import ./isa { Block, Slot, slot_count }
 import ./machine { Fault, Machine, Stuck, max_block_cycles }
 import ./pipeline { Pipeline, max_discarded }
 import ./soundness { is_acceptable }
 import ./timing { Timing }
+import ./watch { Watch }
 import ./window { Window }
 import ./wiring { WiredBlock, wire }
 
@@ -27,7 +28,7 @@ pub Invalid is Shown {
   fn text(self) -> Text { "block {@block}: {@flaw}" }
 }
 
-// Why a run ended. Unless it halted, the machine's `next_block` is the block that it stopped at.
+// Why a run ended. The machine's `next_block` is where another run would start.
 pub type Stop =
   | halted
   | block_limit
@@ -35,6 +36,8 @@ pub type Stop =
   | bad_start
   | faulted(Fault)
   | stuck(Stuck)
+  // This block committed, and `address` is the lowest watched one that the store in `slot` wrote.
+  | watched(block: Size, slot: Slot, address: Int)
 
 pub Stop is Shown {
   fn text(self) -> Text {
@@ -44,6 +47,8 @@ pub Stop is Shown {
       :bad_start => "started at a block that doesn't exist"
       :faulted(fault) => "faulted: {fault}"
       :stuck(stuck) => "stuck: {stuck}"
+      :watched(block, slot, address) =>
+        "watched: instruction {slot} of block {block} wrote address {address}"
     }
   }
 }
@@ -87,14 +92,15 @@ pub fn Program.load(image: [u8]) -> Program fails Damaged | Invalid {
   Program.new(binary.decode(image))
 }
 
-// Runs from the machine's next block until it halts, a block faults or gets stuck, or `max_blocks`
-// have committed. Another call carries on from there, and tries a failed block again. A
-// `max_blocks` above `max_blocks_per_run` counts as that.
+// Runs from the machine's next block until it halts, a block faults or gets stuck, a block commits
+// a store to a watched byte, or `max_blocks` have committed. Another call carries on from there,
+// and tries a failed block again. A `max_blocks` above `max_blocks_per_run` counts as that.
 pub fn Program.run(
   self,
   edit machine: Machine,
   max_blocks: Int,
   timing: Timing = Timing {},
+  watch: Watch? = none,
 ) -> Report {
   claim never panics
   claim terminates
@@ -177,6 +183,11 @@ pub fn Program.run(
       none => report.committed += 1
       some(:faulted(fault)) => return Report { ..report, stop: :faulted(fault) }
       some(:stuck(stuck)) => return Report { ..report, stop: :stuck(stuck) }
+    }
+
+    // This comes after the commit, since a block that fails has written nothing.
+    if watch is some(range) and range.first_hit(block, window.stores) is some(hit) {
+      return Report { ..report, stop: :watched(number, hit.slot, hit.address) }
     }
   }
 

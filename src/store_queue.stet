@@ -38,6 +38,11 @@ pub inline fn StoreQueue.hold(edit self, order: Order, span: Span, value: u64) {
   @held |= u32(1) << order
 }
 
+// Returns the bytes that the store with this number writes, if one is held.
+pub inline fn StoreQueue.span_of(self, order: Order) -> Span? {
+  if @held & (u32(1) << order) != 0 { @stores[order].span } else { none }
+}
+
 // Returns what the span would hold if just the stores numbered below `order` had been made.
 pub inline fn StoreQueue.load(self, memory: [u8], order: Order, span: Span) -> u64 {
   require span.address + span.width <= memory.size

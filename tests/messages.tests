@@ -36,6 +36,7 @@ test stop_text {
   :halted                        => "halted"
   :block_limit                   => "reached max_blocks"
   :bad_start                     => "started at a block that doesn't exist"
+  :watched(4, 3, 9)              => "watched: instruction 3 of block 4 wrote address 9"
   :faulted(:division_by_zero(3)) => "faulted: instruction 3 divided by zero"
   :faulted(:bad_address(3, -8))  => "faulted: instruction 3 reached outside memory, at -8"
   :faulted(:bad_jump(3, 9))      => "faulted: instruction 3 jumped to block 9, which doesn't exist"

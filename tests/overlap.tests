@@ -13,7 +13,7 @@ fn machine_with(r1: Int = 0, r2: Int = 0, bytes: Size = 0) -> Machine {
   machine
 }
 
-fn counts(report: Report) -> List<Int> {
+pub fn counts(report: Report) -> List<Int> {
   [
     report.committed,
     report.cycles,

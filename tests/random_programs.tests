@@ -35,6 +35,7 @@ fn sort_of(stop: Stop) -> Str {
     :faulted(:several_exits(_, _)) => "exits"
     :stuck(:no_exit_fired) => "no exit"
     :stuck(:unaccounted(_)) => "unaccounted"
+    :watched(_, _, _) => "watched"
   }
 }
 

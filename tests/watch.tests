@@ -1,0 +1,202 @@
+// Runs with a watch, worked by hand. In these programs, `|` stands for a line break.
+
+import blockproc { Machine, Predictor, Program, Report, Stop, Timing, Watch, assemble }
+import ./overlap { counts }
+
+const everything = Watch { from: Int.min_value(), until: Int.max_value() }
+
+fn run(
+  source: Str,
+  edit machine: Machine,
+  watch: Watch?,
+  timing: Timing = Timing {},
+  max_blocks: Int = 1000,
+) -> Report {
+  Program.new(assemble(source.replace("|", "\n"))).run(edit machine, max_blocks, timing, watch)
+}
+
+// Its memory is 8 bytes, which are 0 after the given ones.
+fn machine_with(bytes: [u8] = [], r1: Int = 0, r2: Int = 0, next_block: Size? = 0) -> Machine {
+  var machine = Machine { memory: bytes, next_block }
+  machine.memory.grow_to(8, 0)
+  machine.registers[1] = r1
+  machine.registers[2] = r2
+  machine
+}
+
+const fill = """
+  block a writes r1 stores 0 | read r1 -> s.left n.left | constant #7 -> s.right | s: store8
+  n: add #1 -> r1 c.left | c: lt #4 -> j.predicate h.predicate
+  j: jump a if_true | h: halt if_false
+  """
+
+const second_byte = Watch { from: 1, until: 2 }
+
+test "a run stops once the block has committed, and another carries on" {
+  var machine = machine_with()
+  first = run(fill, edit machine, second_byte)
+  expect "{first.stop}" == "watched: instruction 2 of block 0 wrote address 1"
+  expect machine == machine_with([7, 7], r1: 2) and counts(first) == [2, 12, 14, 12, 2, 0, 0]
+
+  second = run(fill, edit machine, second_byte)
+  expect second.stop == :halted and counts(second) == counts(first)
+  expect machine == machine_with([7, 7, 7, 7], r1: 4, next_block: none)
+}
+
+test "nothing is guessed, fetched or counted behind the block" {
+  var machine = machine_with()
+  report = run(fill, edit machine, second_byte, Timing { in_flight: 4 })
+  expect report.stop == :watched(0, 2, 1) and machine == machine_with([7, 7], r1: 2)
+  expect counts(report) == [2, 11, 14, 12, 2, 1, 0]
+}
+
+test "storing the value that's already there counts" {
+  var machine = machine_with([7, 7])
+  report = run(fill, edit machine, second_byte)
+  expect report.stop == :watched(0, 2, 1) and machine == machine_with([7, 7], r1: 2)
+  expect counts(report) == [2, 12, 14, 12, 2, 0, 0]
+}
+
+test "the watch is the reason in a block that also reaches max_blocks" {
+  var machine = machine_with()
+  report = run(fill, edit machine, second_byte, max_blocks: 2)
+  expect report.stop == :watched(0, 2, 1) and machine == machine_with([7, 7], r1: 2)
+  expect counts(report) == [2, 12, 14, 12, 2, 0, 0]
+
+  machine = machine_with()
+  expect run(fill, edit machine, second_byte, max_blocks: 1).stop == :block_limit
+  expect machine == machine_with([7], r1: 1)
+}
+
+test "the watch is the reason in a block that also halts" {
+  watch = Watch { from: 3, until: 4 }
+  filled = machine_with([7, 7, 7, 7], r1: 4, next_block: none)
+  var machine = machine_with()
+  report = run(fill, edit machine, watch)
+  expect report.stop == :watched(0, 2, 3) and machine == filled
+  expect counts(report) == [4, 24, 28, 24, 4, 0, 0]
+
+  expect run(fill, edit machine, watch) == Report { stop: :halted }
+  expect machine == filled
+}
+
+// The store writes addresses 2 to 5.
+fn watch_wide_store(from: Int, until: Int) -> Stop {
+  source = """
+    block a | jump b
+    block b stores 0 | constant #2 -> s.left | constant #258 -> s.right | s: store32 | halt
+    """
+  var machine = machine_with()
+  report = run(source, edit machine, Watch { from, until })
+  expect machine == machine_with([0, 0, 2, 1], next_block: none)
+  expect counts(report) == [2, 7, 5, 5, 0, 0, 0]
+  report.stop
+}
+
+test "the address is the lowest that's both written and watched" {
+  expect watch_wide_store(4, 8) == :watched(1, 2, 4)
+  expect watch_wide_store(5, 6) == :watched(1, 2, 5)
+  expect watch_wide_store(0, 3) == :watched(1, 2, 2)
+  expect watch_wide_store(Int.min_value(), Int.max_value()) == :watched(1, 2, 2)
+}
+
+test "a watch that's beside the store, empty or outside memory stops nothing" {
+  (lowest, highest) = (Int.min_value(), Int.max_value())
+  (from, until) =
+    each((0, 2), (6, 99), (3, 3), (5, 3), (lowest, 0), (8, highest), (highest, lowest))
+  expect watch_wide_store(from, until) == :halted
+}
+
+fn watch_two_stores(from: Int, until: Int) -> Stop {
+  source = """
+    block a stores 0 1 | constant #1 -> x.left x.right | x: store8 @1
+    constant #6 -> d.left | d: div #2 -> y.left y.right | y: store8 @0 | halt
+    """
+  var machine = machine_with()
+  report = run(source, edit machine, Watch { from, until })
+  expect machine == machine_with([0, 1, 0, 3], next_block: none)
+  expect counts(report) == [1, 16, 6, 6, 0, 0, 0]
+  report.stop
+}
+
+test "of the stores that qualify, the one with the lowest number is named" {
+  expect watch_two_stores(0, 8) == :watched(0, 4, 3)
+  expect watch_two_stores(0, 2) == :watched(0, 1, 1)
+}
+
+test "a store counts even if a later one in its block puts the byte back" {
+  source = """
+    block a stores 0 1 | constant #1 -> x.left y.left | constant #9 -> x.right | x: store8 @0
+    constant #0 -> y.right | y: store8 @1 | halt
+    """
+  var machine = machine_with()
+  expect run(source, edit machine, second_byte).stop == :watched(0, 2, 1)
+  expect machine == machine_with(next_block: none)
+}
+
+const maybe_store = """
+  block a writes r2 stores 0 | read r1 -> s.predicate | constant #0 -> s.left l.left
+  constant #9 -> s.right | s: store8 if_true | l: load8 @1 -> r2 | halt
+  """
+
+test "a canceled store and a load don't count" {
+  var machine = machine_with()
+  report = run(maybe_store, edit machine, Watch { from: 0, until: 1 })
+  expect report.stop == :halted and machine == machine_with(next_block: none)
+  expect counts(report) == [1, 6, 6, 5, 2, 0, 0]
+}
+
+test "a store whose condition holds counts" {
+  var machine = machine_with(r1: 1)
+  report = run(maybe_store, edit machine, Watch { from: 0, until: 1 })
+  expect report.stop == :watched(0, 3, 0) and counts(report) == [1, 6, 6, 6, 0, 0, 0]
+  expect machine == machine_with([9], r1: 1, r2: 9, next_block: none)
+}
+
+test "a discarded store doesn't count" {
+  source = """
+    block a | constant #2 -> d.left | d: div #1 -> j.left | j: jump
+    block b stores 0 | constant #1 -> s.left s.right | s: store8 | jump c
+    block c | halt
+    """
+  var machine = machine_with()
+  report = run(source, edit machine, Watch { from: 0, until: 8 }, Timing { in_flight: 2 })
+  expect report.stop == :halted and machine == machine_with(next_block: none)
+  expect counts(report) == [2, 18, 7, 4, 3, 1, 3]
+}
+
+// Runs a block whose store to a watched byte executes, and whose `rest` keeps it from committing.
+fn store_and_fail(rest: Str) -> Stop {
+  source = "block a stores 0 | constant #1 -> s.left s.right | s: store8 | {rest}"
+  var machine = machine_with(), unwatched = machine_with()
+  report = run(source, edit machine, everything)
+  expect machine == machine_with() and report == run(source, edit unwatched, none)
+  report.stop
+}
+
+test "a block that faults or gets stuck writes nothing, so its failure is the reason" {
+  expect store_and_fail("constant #1 -> d.left | d: div #0 -> j.left | j: jump")
+    == :faulted(:division_by_zero(3))
+  expect store_and_fail("constant #9 -> j.left | j: jump") == :faulted(:bad_jump(3, 9))
+  expect store_and_fail("constant #0 -> h.predicate | h: halt if_true") == :stuck(:no_exit_fired)
+  expect store_and_fail("m: move -> m.left j.left | j: jump") == :stuck(:unaccounted(3))
+}
+
+test "a store that's partly outside memory faults, though its first byte is watched" {
+  source = "block a stores 0 | constant #7 -> s.left s.right | s: store16 | halt"
+  var machine = machine_with()
+  expect run(source, edit machine, everything).stop == :faulted(:bad_address(1, 7))
+  expect machine == machine_with()
+}
+
+test "an older block's slow store is named, though a younger block's could execute first" {
+  source = """
+    block a stores 0 | constant #6 -> d.left | d: div #2 -> s.left s.right | s: store8 | jump b
+    block b stores 0 | constant #1 -> s.left s.right | s: store8 | halt
+    """
+  var machine = machine_with()
+  timing = Timing { in_flight: 8, predictor: each(Predictor.all) }
+  report = run(source, edit machine, everything, timing)
+  expect report.stop == :watched(0, 2, 3) and machine == machine_with([0, 0, 0, 3], next_block: 1)
+  expect counts(report) == [1, 16, 4, 4, 0, 0, 0]
+}
