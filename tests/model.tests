@@ -1,7 +1,9 @@
 // A slow, plain processor to compare the real one with. It uses no masks, and none of the package's
 // code: it copies each token to its targets, and looks at every instruction in every cycle.
 
-import blockproc { Block, Fault, Instruction, Machine, Opcode, Report, Slot, Stop, Target, Timing }
+import blockproc {
+  Block, Fault, Instruction, Machine, Opcode, Report, Slot, Stop, Target, Timing, Watch,
+}
 
 // A faulty token has the fault of the lowest slot that it depends on.
 pub type Content = value(Int) | empty | faulty(Slot, Fault)
@@ -21,7 +23,13 @@ pub data Attempt {
 }
 
 // Runs one block at a time, whatever `in_flight` is. overlap_model.tests has the rest.
-pub fn run(blocks: [Block], edit machine: Machine, max_blocks: Int, timing: Timing) -> Report {
+pub fn run(
+  blocks: [Block],
+  edit machine: Machine,
+  max_blocks: Int,
+  timing: Timing,
+  watch: Watch? = none,
+) -> Report {
   var report = Report { stop: :halted }
   while machine.next_block is some(number) {
     if report.committed == max_blocks { return Report { ..report, stop: :block_limit } }
@@ -40,6 +48,7 @@ pub fn run(blocks: [Block], edit machine: Machine, max_blocks: Int, timing: Timi
     report.committed += 1
     report.cycles += timing.commit
     report.wasted += size - attempt.useful()
+    if attempt.watched(watch) is some(stop) { return Report { ..report, stop } }
   }
 
   report
@@ -275,6 +284,21 @@ pub fn Attempt.after(self) -> Machine {
 
   next_block = @destination(@fired_exits()[0]).map(block => Size(block))
   Machine { registers, memory: @memory_before(32), next_block }
+}
+
+// Goes through the bytes that a committed block wrote, store by store, until one is watched.
+pub fn Attempt.watched(self, watch: Watch?) -> Stop? {
+  range = try watch
+  number = @before.next_block else panic("a block runs only if it's next")
+  for slot in @stores_below(32) {
+    if @sent[slot].0.content is not :value(_) { continue }
+    for at in 0..(width(@block.instructions[slot].opcode) else 0) {
+      address = @address(slot) + at
+      if range.from <= address < range.until { return :watched(number, slot, address) }
+    }
+  }
+
+  none
 }
 
 fn first_fault(tokens: [Token]) -> Content? {

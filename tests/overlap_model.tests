@@ -1,7 +1,7 @@
 // A slow, plain processor whose blocks overlap. The real one simulates each block to its end before
 // it begins the next. This one holds all the blocks in flight, and moves them a cycle at a time.
 
-import blockproc { Block, Instruction, Machine, Report, Timing }
+import blockproc { Block, Instruction, Machine, Report, Timing, Watch }
 import ./model { Attempt }
 
 // A block that's in flight on the right path.
@@ -16,6 +16,7 @@ data Flight {
 data Processor {
   blocks: List<Block>,
   timing: Timing,
+  watch: Watch?,
   // The machine as each block on the right path finds it, and how many of those have been fetched.
   path: List<Machine>,
   turns: Int = 0,
@@ -27,8 +28,15 @@ data Processor {
   report: Report = Report { stop: :block_limit },
 }
 
-pub fn run(blocks: [Block], edit machine: Machine, max_blocks: Int, timing: Timing) -> Report {
-  var processor = Processor { blocks, timing, path: right_path(blocks, machine, max_blocks) }
+pub fn run(
+  blocks: [Block],
+  edit machine: Machine,
+  max_blocks: Int,
+  timing: Timing,
+  watch: Watch? = none,
+) -> Report {
+  path = right_path(blocks, machine, max_blocks, watch)
+  var processor = Processor { blocks, timing, watch, path }
   loop {
     processor.commit(edit machine)
     if processor.flights.is_empty() and processor.turns == processor.path.size { break }
@@ -42,17 +50,14 @@ pub fn run(blocks: [Block], edit machine: Machine, max_blocks: Int, timing: Timi
     processor.advance()
   }
 
-  Report {
-    ..processor.report,
-    stop: if machine.next_block is none { :halted } else { :block_limit },
-  }
+  processor.report
 }
 
-fn right_path(blocks: [Block], start: Machine, max_blocks: Int) -> List<Machine> {
+fn right_path(blocks: [Block], start: Machine, max_blocks: Int, watch: Watch?) -> List<Machine> {
   var machine = start, path = List<Machine>()
   for _ in 0..max_blocks {
     path.push(machine)
-    if model.run(blocks, edit machine, 1, Timing {}).stop != :block_limit { break }
+    if model.run(blocks, edit machine, 1, Timing {}, watch).stop != :block_limit { break }
   }
 
   path
@@ -76,6 +81,8 @@ fn Processor.commit(edit self, edit machine: Machine) {
     @report.committed += 1
     @report.cycles = end
     @report.wasted += attempt.block.instructions.size - attempt.useful()
+    if machine.next_block is none { @report.stop = :halted }
+    if attempt.watched(@watch) is some(stop) { @report.stop = stop }
   }
 }
 

@@ -7,12 +7,12 @@ import ./model
 import ./overlap_model
 
 // This is enough to use each of eight frames twice.
-const max_blocks = 18
+pub const max_blocks = 18
 
-data Trial { blocks: List<Block>, start: Machine, timing: Timing }
+pub data Trial { blocks: List<Block>, start: Machine, timing: Timing }
 
 // Most random programs stop at once, so this draws until one lasts for a while.
-fn Trial.new(seed: Int) -> Trial {
+pub fn Trial.new(seed: Int) -> Trial {
   var rng = random.new(seed)
   at_least = rng.below(4)
   loop {
@@ -23,7 +23,7 @@ fn Trial.new(seed: Int) -> Trial {
   }
 }
 
-fn Trial.run(self, timing: Timing) -> (Report, Machine) {
+pub fn Trial.run(self, timing: Timing) -> (Report, Machine) {
   var machine = @start
   report = Program.new(@blocks).run(edit machine, max_blocks, timing)
   (report, machine)
