@@ -1,10 +1,11 @@
 // How ISA.md says that a block ends, in terms for claims to use. It goes by what the block's header
 // declares, and takes no timing.
 
-import ./dataflow { Start, Word, received, sent_by }
+import ./dataflow { Start, Word, received, sent_by, width_of }
 import ./isa { Block, Register, Slot, order_count, register_count, slot_count }
 import ./machine { Abort, Machine }
 import ./soundness { sender, store_slot }
+import ./watch { Hit, Watch }
 
 pub spec fn start_of(block: Block, machine: Machine) -> Start {
   Start { block, registers: machine.registers, memory: machine.memory }
@@ -97,6 +98,51 @@ spec fn memory_after(start: Start) -> [u8] {
 
   range_list(0, start.memory.size)
     .map(address => start.byte_before(start.signals(), order_count, address))
+}
+
+// If a block commits, its lowest-numbered store to a watched byte, and that store's lowest such
+// byte.
+pub spec fn hit_of(start: Start, watch: Watch?) -> Hit? {
+  opaque
+
+  claim if result is some(hit) {
+    store_slot(start.block, hit.order) == hit.slot and is_hit(start, watch, hit.order, hit.address)
+  }
+
+  claim every order in 0..order_count {
+    every address: Int {
+      not is_hit(start, watch, order, address)
+        or (result is some(hit) and (hit.order, hit.address) <= (order, address))
+    }
+  }
+
+  for order in 0..order_count {
+    invariant every earlier in 0..order {
+      every address: Int { not is_hit(start, watch, earlier, address) }
+    }
+
+    slot = store_slot(start.block, order) else continue
+    :stored(first, _) = sent_by(start.signals(), slot) else continue
+    for address in first..first + width_of(start.block.instructions[slot].opcode) {
+      invariant every lower in first..address { not is_hit(start, watch, order, lower) }
+
+      if is_watched(watch, address) { return Hit { slot, order, address } }
+    }
+  }
+
+  none
+}
+
+// Whether a byte is watched, and the store with this number executes and has it among its bytes.
+pub spec fn is_hit(start: Start, watch: Watch?, order: Int, address: Int) -> Bool {
+  is_watched(watch, address)
+    and store_slot(start.block, order) is some(slot)
+    and sent_by(start.signals(), slot) is :stored(first, _)
+    and first <= address < first + width_of(start.block.instructions[slot].opcode)
+}
+
+pub spec fn is_watched(watch: Watch?, address: Int) -> Bool {
+  watch is some(range) and range.from <= address < range.until
 }
 
 // The block that the fired exit names.

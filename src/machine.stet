@@ -81,6 +81,9 @@ internal inline fn Machine.step(
   claim result.abort == abort_of(start, block_count)
   claim if result.abort is none { is_complete(start) and self == after_commit(start) }
 
+  // A committed block's stores are left in the queue, for a watch to look at.
+  claim if result.abort is none { has_true_stores(window.stores, start, block.stores) }
+
   // The looser bounds here are the ones that `stet add` can use to rule out an overflow in `run`.
   claim 0 <= result.executed <= slot_count and -slot_count <= result.wasted <= slot_count
   claim 0 <= result.executed <= block.nodes.size

@@ -2,14 +2,14 @@
 
 import ./binary { Damaged }
 import ./checker { Flaw, check_block }
-import ./ending { abort_of, after_commit, is_complete, start_of }
+import ./ending { abort_of, after_commit, hit_of, is_complete, start_of }
 import ./hazards { Hazards }
 import ./isa { Block, Slot, slot_count }
 import ./machine { Fault, Machine, Stuck, max_block_cycles }
 import ./pipeline { Pipeline, max_discarded }
 import ./soundness { is_acceptable }
 import ./timing { Timing }
-import ./watch { Watch }
+import ./watch { Watch, first_hit, queue_shows_hit }
 import ./window { Window }
 import ./wiring { WiredBlock, wire }
 
@@ -107,7 +107,11 @@ pub fn Program.run(
   claim 0 <= result.committed <= max(max_blocks, 0)
   claim if result.stop is :faulted(_) | :stuck(_) { result.committed < max_blocks }
   claim if result.committed == 0 { identical(machine, old machine) }
-  claim (result.stop == :halted) == (machine.next_block is none)
+  claim if result.stop is not :watched(_, _, _) {
+    (result.stop == :halted) == (machine.next_block is none)
+  }
+
+  claim if result.stop is :watched(_, _, _) { watch is not none and result.committed > 0 }
   claim 0 <= result.executed <= result.fetched and 0 <= result.wasted <= result.fetched
 
   // Only `last` guesses wrong, and only when blocks overlap. What it discards never executes.
@@ -119,13 +123,15 @@ pub fn Program.run(
 
   // A block is guessed wrong at most once, and never if it ends the run.
   claim 0 <= result.mispredicted <= result.committed
-  claim if result.stop is :halted | :block_limit { result.mispredicted < max(result.committed, 1) }
+  claim if result.stop is :halted | :block_limit | :watched(_, _, _) {
+    result.mispredicted < max(result.committed, 1)
+  }
 
   // However it stops, the machine has just what its complete blocks committed.
   claim after_blocks(@source(), old machine, result.committed) == machine
 
   // It computes what ISA.md says, and stops where that says, whatever the timing is.
-  claim outcome(@source(), old machine, 0, min(max_blocks, max_blocks_per_run))
+  claim outcome(@source(), old machine, 0, min(max_blocks, max_blocks_per_run), watch)
     == Outcome { stop: result.stop, committed: result.committed, machine }
 
   limit = min(max_blocks, max_blocks_per_run)
@@ -160,8 +166,8 @@ pub fn Program.run(
     }
 
     invariant after_blocks(@source(), old machine, report.committed) == machine
-    invariant outcome(@source(), old machine, 0, limit)
-      == outcome(@source(), machine, report.committed, limit)
+    invariant outcome(@source(), old machine, 0, limit, watch)
+      == outcome(@source(), machine, report.committed, limit, watch)
 
     block = @blocks.get(number) else return Report { ..report, stop: :bad_start }
     if report.committed >= limit { return Report { ..report, stop: :block_limit } }
@@ -173,6 +179,7 @@ pub fn Program.run(
       report.wasted += discarded
     }
 
+    spec start = start_of(block.source, machine)
     step = machine.step(edit window, edit hazards, block, @blocks.size, timing, pipeline.fetch_end)
     pipeline.retire(step.finish, commits: step.abort is none)
     report.cycles = pipeline.end
@@ -185,8 +192,10 @@ pub fn Program.run(
       some(:stuck(stuck)) => return Report { ..report, stop: :stuck(stuck) }
     }
 
+    proof if watch is some(range) { queue_shows_hit(range, block, window.stores, start) }
+
     // This comes after the commit, since a block that fails has written nothing.
-    if watch is some(range) and range.first_hit(block, window.stores) is some(hit) {
+    if watch is some(range) and first_hit(range, block, window.stores) is some(hit) {
       return Report { ..report, stop: :watched(number, hit.slot, hit.address) }
     }
   }
@@ -210,7 +219,13 @@ spec fn after_blocks(blocks: [Block], machine: Machine, count: Int) -> Machine? 
 spec data Outcome { stop: Stop, committed: Int, machine: Machine }
 
 // How a run ends, if it has committed some blocks already and may commit `limit` in all.
-spec fn outcome(blocks: [Block], machine: Machine, committed: Int, limit: Int) -> Outcome {
+spec fn outcome(
+  blocks: [Block],
+  machine: Machine,
+  committed: Int,
+  limit: Int,
+  watch: Watch?,
+) -> Outcome {
   decreases max(limit - committed, 0)
 
   number = machine.next_block else return Outcome { stop: :halted, committed, machine }
@@ -219,7 +234,12 @@ spec fn outcome(blocks: [Block], machine: Machine, committed: Int, limit: Int) -
 
   start = start_of(block, machine)
   match abort_of(start, blocks.size) {
-    none => outcome(blocks, after_commit(start), committed + 1, limit)
+    none => if hit_of(start, watch) is some(hit) {
+      stop = Stop.watched(number, hit.slot, hit.address)
+      Outcome { stop, committed: committed + 1, machine: after_commit(start) }
+    } else {
+      outcome(blocks, after_commit(start), committed + 1, limit, watch)
+    }
     some(:faulted(fault)) => Outcome { stop: :faulted(fault), committed, machine }
     some(:stuck(stuck)) => Outcome { stop: :stuck(stuck), committed, machine }
   }

@@ -1,8 +1,11 @@
 // Finds the store, if there is one, with which a block wrote a watched byte.
 
-import ./isa { Order, Slot }
-import ./mask { pop_first }
+import ./dataflow { Start }
+import ./ending { hit_of, is_hit }
+import ./isa { Order, Slot, slot_count }
+import ./mask { Mask, pop_first }
 import ./store_queue { Span, StoreQueue }
+import ./window { has_true_stores }
 import ./wiring { WiredBlock }
 
 // The addresses from `from` up to, but not including, `until`. Any two numbers are allowed.
@@ -12,13 +15,20 @@ pub data Watch { from: Int, until: Int }
 pub data Hit { slot: Slot, order: Order, address: Int }
 
 // Of a block's queued stores that have a watched byte, returns the one with the lowest number.
-internal fn Watch.first_hit(self, block: WiredBlock, stores: StoreQueue) -> Hit? {
+internal fn first_hit(watch: Watch, block: WiredBlock, stores: StoreQueue) -> Hit? {
+  claim never panics
+  claim terminates
+  claim is_first_hit(watch, result, block, stores, block.stores)
+
   var first: Hit? = none, rest = block.stores
   while rest != 0 {
+    invariant rest & ~block.stores == 0
+    invariant is_first_hit(watch, first, block, stores, block.stores & ~rest)
+
     slot = pop_first(edit rest)
     order = block.nodes[slot].order
     span = stores.span_of(order) else continue
-    address = @lowest_in(span) else continue
+    address = lowest_watched(watch, span) else continue
     if first is some(other) and other.order < order { continue }
     first = Hit { slot, order, address }
   }
@@ -26,7 +36,49 @@ internal fn Watch.first_hit(self, block: WiredBlock, stores: StoreQueue) -> Hit?
   first
 }
 
-inline fn Watch.lowest_in(self, span: Span) -> Int? {
-  lowest = max(@from, span.address)
-  if lowest < min(@until, span.address + span.width) { lowest } else { none }
+inline fn lowest_watched(watch: Watch, span: Span) -> Int? {
+  lowest = max(watch.from, span.address)
+  if lowest < min(watch.until, span.address + span.width) { lowest } else { none }
+}
+
+// Whether this is the hit with the lowest number, among those of the stores in some slots.
+pub spec fn is_first_hit(
+  watch: Watch,
+  first: Hit?,
+  block: WiredBlock,
+  stores: StoreQueue,
+  slots: Mask,
+) -> Bool {
+  hit = first else return every slot in 0..slot_count {
+    not has_bit(slots, slot) or hit_at(watch, slot, block, stores) is none
+  }
+
+  has_bit(slots, hit.slot)
+    and hit_at(watch, hit.slot, block, stores) == hit
+    and not any slot in 0..slot_count {
+      has_bit(slots, slot)
+        and hit_at(watch, slot, block, stores) is some(other)
+        and other.order < hit.order
+    }
+}
+
+spec fn hit_at(watch: Watch, slot: Slot, block: WiredBlock, stores: StoreQueue) -> Hit? {
+  node = block.nodes.get(slot) else return none
+  span = stores.span_of(node.order) else return none
+  address = lowest_watched(watch, span) else return none
+  Hit { slot, order: node.order, address }
+}
+
+// Searching the queue finds the store that ISA.md names.
+pub proof fn queue_shows_hit(watch: Watch, block: WiredBlock, stores: StoreQueue, start: Start) {
+  require start.block == block.source, has_true_stores(stores, start, block.stores)
+  claim first_hit(watch, block, stores) == hit_of(start, watch)
+
+  if first_hit(watch, block, stores) is some(hit) {
+    prove is_hit(start, watch, hit.order, hit.address)
+  }
+
+  if hit_of(start, watch) is some(hit) {
+    prove has_bit(block.stores, hit.slot) and hit_at(watch, hit.slot, block, stores) is not none
+  }
 }

@@ -186,6 +186,7 @@ spec fn WiredBlock.has_true_masks(self, slot: Slot) -> Bool {
     and has_bit(@if_true, slot) == (is_used and code[slot].condition == :if_true)
     and has_bit(@if_false, slot) == (is_used and code[slot].condition == :if_false)
     and has_bit(@merges, slot) == (is_used and code[slot].opcode == :merge)
+    and has_bit(@stores, slot) == (is_used and code[slot].opcode.kind == :store)
     and has_bit(@exits, slot) == (is_used and code[slot].is_exit())
     and has_bit(@outputs, slot) == (is_used and code[slot].is_output())
 }

@@ -168,6 +168,14 @@ proof fn signal_cancels(start: Start, block: WiredBlock, slot: Slot, consumer: S
   claim has_bit(canceled_by(block, slot, signal), consumer) == cancels
 
   signals_suit_their_slots(start)
+
+  // Without these steps, the proof takes a long search, which fails in an importer's project.
+  node = block.nodes[slot]
+  prove has_bit(node.to_predicate, consumer) == is_predicate
+    and has_bit(node.to_left | node.to_right, consumer) == is_operand
+
+  // A store has no targets, so its token is never a predicate.
+  prove not is_predicate or signal is not :stored(_, _)
 }
 
 proof fn doomed_slot_is_empty(board: Scoreboard, slot: Slot) {
