@@ -133,12 +133,18 @@ pub spec fn hit_of(start: Start, watch: Watch?) -> Hit? {
   none
 }
 
-// Whether a byte is watched, and the store with this number executes and has it among its bytes.
+// Whether a byte is watched, and the store with this number writes it.
 pub spec fn is_hit(start: Start, watch: Watch?, order: Int, address: Int) -> Bool {
   is_watched(watch, address)
     and store_slot(start.block, order) is some(slot)
+    and writes_byte(start, slot, address)
+}
+
+// Whether a slot has a store that executes, and this is one of its bytes.
+pub spec fn writes_byte(start: Start, slot: Slot, address: Int) -> Bool {
+  start.block.instructions.get(slot) is some(instruction)
     and sent_by(start.signals(), slot) is :stored(first, _)
-    and first <= address < first + width_of(start.block.instructions[slot].opcode)
+    and first <= address < first + width_of(instruction.opcode)
 }
 
 pub spec fn is_watched(watch: Watch?, address: Int) -> Bool {

@@ -2,14 +2,14 @@
 
 import ./binary { Damaged }
 import ./checker { Flaw, check_block }
-import ./ending { abort_of, after_commit, hit_of, is_complete, start_of }
+import ./ending { abort_of, after_commit, hit_of, is_complete, is_watched, start_of, writes_byte }
 import ./hazards { Hazards }
-import ./isa { Block, Slot, slot_count }
+import ./isa { Block, Slot, order_count, slot_count }
 import ./machine { Fault, Machine, Stuck, max_block_cycles }
 import ./pipeline { Pipeline, max_discarded }
 import ./soundness { is_acceptable }
 import ./timing { Timing }
-import ./watch { Watch, first_hit, queue_shows_hit }
+import ./watch { Watch, first_hit, only_hits_change_watched_bytes, queue_shows_hit }
 import ./window { Window }
 import ./wiring { WiredBlock, wire }
 
@@ -134,6 +134,28 @@ pub fn Program.run(
   claim outcome(@source(), old machine, 0, min(max_blocks, max_blocks_per_run), watch)
     == Outcome { stop: result.stop, committed: result.committed, machine }
 
+  // No watched byte changes, even for one block, before the block that a watch stops at. The store
+  // that's named is in that block, and did write that watched byte.
+  claim keeps_watched_bytes(
+    @source(),
+    old machine,
+    if result.stop is :watched(_, _, _) { result.committed - 1 } else { result.committed },
+    watch,
+  )
+  claim if result.stop is :watched(number, slot, address) {
+    after_blocks(@source(), old machine, result.committed - 1) is some(before)
+      and before.next_block == number
+      and @source().get(number) is some(block)
+      and writes_byte(start_of(block, before), slot, address)
+      and is_watched(watch, address)
+  }
+
+  // A watch that doesn't stop a run changes none of its results.
+  claim if result.stop is not :watched(_, _, _) {
+    outcome(@source(), old machine, 0, min(max_blocks, max_blocks_per_run), none)
+      == Outcome { stop: result.stop, committed: result.committed, machine }
+  }
+
   limit = min(max_blocks, max_blocks_per_run)
   var window = Window.new(), report = Report { stop: :halted }
   var pipeline = Pipeline.new(timing), hazards = Hazards.new(timing)
@@ -168,6 +190,9 @@ pub fn Program.run(
     invariant after_blocks(@source(), old machine, report.committed) == machine
     invariant outcome(@source(), old machine, 0, limit, watch)
       == outcome(@source(), machine, report.committed, limit, watch)
+    invariant outcome(@source(), old machine, 0, limit, none)
+      == outcome(@source(), machine, report.committed, limit, none)
+    invariant keeps_watched_bytes(@source(), old machine, report.committed, watch)
 
     block = @blocks.get(number) else return Report { ..report, stop: :bad_start }
     if report.committed >= limit { return Report { ..report, stop: :block_limit } }
@@ -192,6 +217,7 @@ pub fn Program.run(
       some(:stuck(stuck)) => return Report { ..report, stop: :stuck(stuck) }
     }
 
+    proof only_hits_change_watched_bytes(start, watch, order_count)
     proof if watch is some(range) { queue_shows_hit(range, block, window.stores, start) }
 
     // This comes after the commit, since a block that fails has written nothing.
@@ -214,6 +240,15 @@ spec fn after_blocks(blocks: [Block], machine: Machine, count: Int) -> Machine? 
   block = blocks.get(number) else return none
   start = start_of(block, before)
   if is_complete(start) { after_commit(start) } else { none }
+}
+
+// Whether the watched bytes are as they began, after each of the first `count` blocks.
+spec fn keeps_watched_bytes(blocks: [Block], machine: Machine, count: Int, watch: Watch?) -> Bool {
+  if count <= 0 { return true }
+  after = after_blocks(blocks, machine, count) else return false
+  keeps_watched_bytes(blocks, machine, count - 1, watch) and every address: Int {
+    not is_watched(watch, address) or after.memory.get(address) == machine.memory.get(address)
+  }
 }
 
 spec data Outcome { stop: Stop, committed: Int, machine: Machine }

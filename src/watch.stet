@@ -1,8 +1,8 @@
 // Finds the store, if there is one, with which a block wrote a watched byte.
 
 import ./dataflow { Start }
-import ./ending { hit_of, is_hit }
-import ./isa { Order, Slot, slot_count }
+import ./ending { hit_of, is_hit, is_watched }
+import ./isa { Order, Slot, order_count, slot_count }
 import ./mask { Mask, pop_first }
 import ./store_queue { Span, StoreQueue }
 import ./window { has_true_stores }
@@ -81,4 +81,14 @@ pub proof fn queue_shows_hit(watch: Watch, block: WiredBlock, stores: StoreQueue
   if hit_of(start, watch) is some(hit) {
     prove has_bit(block.stores, hit.slot) and hit_at(watch, hit.slot, block, stores) is not none
   }
+}
+
+pub proof fn only_hits_change_watched_bytes(start: Start, watch: Watch?, order: Int) {
+  require 0 <= order <= order_count
+  claim hit_of(start, watch) is not none or every address: Int {
+    not is_watched(watch, address)
+      or start.byte_before(start.signals(), order, address) == (start.memory.get(address) else 0)
+  }
+
+  if order > 0 { only_hits_change_watched_bytes(start, watch, order - 1) }
 }
