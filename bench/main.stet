@@ -1,7 +1,7 @@
-// Times the processor on small and full blocks, alone and overlapped, and times loading a large
-// image.
+// Times the processor on small and full blocks, alone, overlapped and watched, and times loading a
+// large image.
 
-import blockproc { Machine, Program, Timing }
+import blockproc { Machine, Program, Timing, Watch }
 
 const small_block = """
   block again writes r1
@@ -43,12 +43,12 @@ fn memory_block() -> Text {
   "{header}\n{body}"
 }
 
-fn time_run(name: Str, source: Str, blocks: Int, timing: Timing) {
+fn time_run(name: Str, source: Str, blocks: Int, timing: Timing, watch: Watch? = none) {
   program = Program.new(blockproc.assemble(source))
   var machine = Machine { memory: List.filled(1 << 24, u8(1)) }
   machine.registers[1] = 27
   start = Clock.monotonic()
-  report = program.run(edit machine, blocks, timing)
+  report = program.run(edit machine, blocks, timing, watch)
   seconds = (Clock.monotonic() - start).float_seconds()
   rate = F64(report.fetched) / seconds / 1e6
   Console.print(
@@ -84,6 +84,7 @@ fn main() {
     time_run("small", small_block, 10_000_000, timing)
     time_run("arithmetic", arithmetic_block(), 2_000_000, timing)
     time_run("memory", memory_block(), 1_000_000, timing)
+    time_run("watched memory", memory_block(), 1_000_000, timing, Watch { from: 0, until: 8 })
   }
 
   time_steps(2_000_000)

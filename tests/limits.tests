@@ -2,7 +2,7 @@
 
 import blockproc {
   Block, InFlight, Instruction, Instructions, Latency, Machine, PerCycle, Program, Report, Timing,
-  assemble, encode,
+  Watch, assemble, encode,
 }
 
 const slowest = Timing { fetch_width: 1, issue_width: 1, divide: 65_535, commit: 65_535 }
@@ -79,6 +79,22 @@ test "a byte passes through all 32 loads and stores" {
   var machine = Machine { memory: List.filled_by(17, at => u8(7 + at)) }
   expect run_once("{header}\n{body}", edit machine).stop == :halted
   expect machine.memory == List.filled(17, u8(7))
+}
+
+test "a watch finds each of the 31 stores that fit in a block" {
+  // Store n is in slot 65 - 2n, and writes address n.
+  var header = "block a stores", body = "halt\nconstant #0\n"
+  for n in reverse 1..32 {
+    header.add(" {n}")
+    body.add("constant #{n} -> s{n}.left s{n}.right\ns{n}: store8 @{n}\n")
+  }
+
+  program = Program.new(assemble("{header}\n{body}"))
+  for from in 1..32 {
+    var machine = Machine { memory: List.filled(32, u8(0)) }
+    expect program.run(edit machine, 1, slowest, Watch { from, until: 32 }).stop
+      == :watched(0, 65 - 2 * from, from)
+  }
 }
 
 test "a compiler can build a block directly, and test whether it fits" {
