@@ -92,7 +92,14 @@ Each run starts at cycle 0, with nothing in flight and no history. Whatever arri
 
 **Committing.** Blocks commit in order. A commit begins when its block is complete and the previous commit has ended. `cycles` is the end of the last commit, or where a failed block ends, if that's later.
 
-**Stopping.** Nothing is guessed, fetched or counted behind the block that ends the run by halting, failing or reaching `max_blocks`.
+**Stopping.** Nothing is guessed, fetched or counted behind the block that ends the run by halting, failing, writing a watched byte or reaching `max_blocks`.
+
+## Watching memory
+A run may have a *watch*: the addresses from `from` up to, but not including, `until`. Any two numbers are allowed. If `until` isn't above `from`, nothing is watched, and nor are addresses outside memory.
+
+When a block commits a store that has a watched byte, that block is the run's last, and the reason is `watched`, even if the block also halts or reaches `max_blocks`. The block commits whole, so the next block is where its exit leads. `watched` gives the block's number, the store's slot, and the lowest watched address that this store wrote. If several of the block's stores qualify, it names the one with the lowest number, whatever their slots.
+
+Storing the value that's already there counts, and so does a store that a later one overwrites. Loads, canceled stores and discarded blocks don't. Nor do the stores of a block that faults or gets stuck, since it writes nothing. Watching costs no cycles.
 
 ## The binary format
 An image is its blocks, one after another. Numbers are little-endian. A block has a header of 12 bytes, and then 8 bytes for each instruction. There's no checksum.

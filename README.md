@@ -39,36 +39,71 @@ fn main() {
 | `encode(blocks)`, `decode(image)` | Write and read the binary format. `decode` may fail with `Damaged`. |
 | `Program.new(blocks)` | Checks the blocks, or fails with `Invalid`, which names the block and its flaw. |
 | `Program.load(image)` | Decodes and checks. |
-| `program.run(edit machine, max_blocks, timing)` | Runs from `machine.next_block`, and returns a `Report`. The timing is optional. |
+| `program.run(edit machine, max_blocks, timing, watch)` | Runs from `machine.next_block`, and returns a `Report`. The timing and the watch are optional. |
 
-Always look at `report.stop`, which is `halted`, `block_limit`, `bad_start`, `faulted(…)` or `stuck(…)`. The machine is left as the last committed block left it, so another `run` carries on, and a `max_blocks` of 1 takes a single step. The report also counts `committed` blocks, `cycles`, and `fetched`, `executed` and `wasted` instructions.
+Always look at `report.stop`, which is `halted`, `block_limit`, `bad_start`, `faulted(…)`, `stuck(…)` or `watched(…)`. The machine is left as the last committed block left it, so another `run` carries on, and a `max_blocks` of 1 takes a single step. The report also counts `committed` blocks, `cycles`, and `fetched`, `executed` and `wasted` instructions.
 
 Blocks run one at a time unless you ask for more, as in `Timing { in_flight: 4, predictor: :last }`. The other predictors are `:perfect` and `:wait`. The report then counts `mispredicted` exits, and the instructions that were `discarded` behind them. Each `run` starts with nothing in flight and no history, so take your counts from one long run, and not from single steps.
 
 A compiler can skip the text, and build `Block` and `Instruction` values. Putting 65 instructions in a `Block` panics, so use `Instructions.of(list)` to test whether they fit. Making a `Timing` outside ISA.md's ranges panics too, so test a number from outside with `PerCycle.of(width)`, `Latency.of(cycles)` or `InFlight.of(blocks)`.
 
-demo/main.stet compares a branching loop with a predicated one, alone and under each predictor, and shows a fault. bench/main.stet times the package. slow/importer.sh adds it to a new project and runs the example above, so run that after changing a claim.
+demo/main.stet compares a branching loop with a predicated one, alone and under each predictor, and shows a fault. bench/main.stet times the package. slow/importer.sh adds it to a new project and runs this page's examples, so run that after changing a claim.
 
     stet build demo/main.stet -o tmp/demo && tmp/demo
     stet build bench/main.stet -o tmp/bench && tmp/bench
 
 On one core, the benchmark simulated about 70 to 190 million instructions a second with one block in flight, and 25 to 50 million with eight. It loaded 50,000 full blocks in 0.4 s and 440 MB.
 
+## Finding the store that wrote a byte
+Give a run a `Watch`, and it stops after the first block that commits a store to any address from `from` up to, but not including, `until`.
+
+```stet
+import lab/blockproc { Machine, Program, Watch }
+
+// This should fill addresses 0 to 3, but its `le` takes it one too far.
+const source = """
+  block fill writes r1 stores 0
+           read r1      -> put.left next.left
+           constant #7  -> put.right
+    put:   store8
+    next:  add #1       -> r1 more.left
+    more:  le #4        -> again.predicate done.predicate
+    again: jump fill if_true
+    done:  halt if_false
+  """
+
+fn main() {
+  program = Program.new(blockproc.assemble(source))
+  var machine = Machine { memory: List.filled(8, u8(0)) }
+  report = program.run(edit machine, max_blocks: 1000, watch: Watch { from: 4, until: 8 })
+
+  // This prints "watched: instruction 2 of block 0 wrote address 4", and then "it now holds 7".
+  Console.print("{report.stop}")
+  if report.stop is :watched(_block, _slot, address) {
+    Console.print("it now holds {machine.memory[address]}")
+  }
+}
+```
+
+The block's stores are then in memory and its outputs in the registers, and another `run` carries on where its exit leads. If the block halted, as this one did, `machine.next_block` is none. A block that faults or gets stuck writes nothing, so it reports its failure and not `watched`. ISA.md has the exact rules.
+
 ## What's proved
-`Program.run` is proved to give the registers, the memory, the next block, the number of commits and the reason for stopping that ISA.md's rules do, for every program, machine and timing. Three files state those rules, with no cycles and nothing carried between blocks but the machine: src/soundness.stet says which blocks may run, src/dataflow.stet which token each instruction sends, and src/ending.stet how a block ends. `outcome`, in src/program.stet, joins blocks into a run. In particular:
+`Program.run` is proved to give the registers, the memory, the next block, the number of commits and the reason for stopping that ISA.md's rules do, for every program, machine, timing and watch. Three files state those rules, with no cycles and nothing carried between blocks but the machine: src/soundness.stet says which blocks may run, src/dataflow.stet which token each instruction sends, and src/ending.stet how a block ends and which store a watch names. `outcome`, in src/program.stet, joins blocks into a run. In particular:
 - A block commits only when every register and store that its header declares has a value or an empty token, and exactly one exit has fired. A fault that reaches one of those or an exit stops it.
 - A commit changes just the declared registers that were sent values, and the bytes of the stores that executed. The next block is the one that the fired exit names.
 - However a run stops, the machine holds just what the blocks before that point committed. A faulting or stuck block changes nothing.
 - A load issues only once every store with a lower number has sent its token, and sees the bytes of just those that executed. A commit makes the stores in numbered order.
 - No token or queued store that's left over from one block affects another's results.
 - The timing, with its overlap and its guesses, changes neither the results nor why a run stops. An output is reported as unaccounted only if it could never get a token, so waiting for an older block never makes a block stuck.
+- No watched byte changes before the block that a run stops at with `watched`, or at all if it stops for another reason. The store that's named is in that block, and is its lowest-numbered one to write a watched byte. The address is the lowest watched one that it wrote.
+- If no committed store has a watched byte, the results and the reason for stopping are just as they are without a watch. That the counts of cycles, instructions and guesses are too is only tested.
 - `Program.new` accepts just the blocks that ISA.md allows, and those are the blocks that run. The same goes for `Program.load`, of the blocks that `decode` reads.
 - `decode` reads back any blocks that `encode` writes. It accepts just the images that are whole blocks, one after another, and ignores none of their bits.
 - A run commits at most `max_blocks` blocks, and executes and wastes no more instructions than it fetched.
 - `mispredicted` and `discarded` are 0 unless blocks overlap and the predictor is `last`. A run has no more wrong guesses than blocks that another followed. Its `discarded` instructions are no more than it wasted, or than it fetched and didn't execute.
 - With `in_flight` at 1, a block's fetch begins just as the last commit ends.
 - Of the blocks that are recorded as in flight, no more than `in_flight` share a cycle. No block starts more than `issue_width` instructions in a cycle, and nor do the starts that overlapping blocks record add up to more. That every block and every start is recorded, at the right cycle, is only tested.
-- Nothing in the package can panic or loop forever, whatever text, bytes, blocks, machine or timing it's given.
+- Nothing in the package can panic or loop forever, whatever text, bytes, blocks, machine, timing or watch it's given.
 
 ## Where the proofs stop
 - The rules share three things with the processor: the arithmetic in src/alu.stet, the limits and the opcodes' kinds in src/isa.stet, and the order of a stored number's bytes, which is `byte_of` in src/store_queue.stet. Of the arithmetic, it's only proved that nothing but a division by zero faults.
@@ -81,6 +116,7 @@ No rule rests on a check at run time. A build still has some guards, which are p
 ## What's only tested
 - Each arithmetic opcode's answers, and the exact counts of cycles and of fetched, executed and wasted instructions. These match a slow, plain model, as the results do: on each opcode's edge cases, on random programs that stop in every way, and on images with flipped bits. The proofs would allow every one of those counts to be 0.
 - With overlap, those counts and the two about guesses: when a block is fetched, what's guessed, what a read or a load waits for, and who gets the width. They match cases worked by hand, and a second model that moves all the blocks in flight a cycle at a time. With `in_flight` at 1, under each predictor, they match the first model, which has no overlap.
+- With a watch, all those counts. They match both models, and a run with no watch that ends at the same block.
 - Which flaw the checker names when it refuses a block, and the text of each message.
 - What the assembler makes of a text. Random programs are written out with awkward names, and read back.
 - That an instruction's bytes, the opcodes' numbers and the default timing are the ones that ISA.md gives.

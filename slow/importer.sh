@@ -1,5 +1,5 @@
 #!/bin/sh
-# Adds the package to a new project, as a user would, and runs README.md's example there.
+# Adds the package to a new project, as a user would, and runs README.md's examples there.
 # It's outside the gate, since `stet add` proves the package again.
 set -eu
 
@@ -14,7 +14,15 @@ stet add "$package" lab/blockproc > added.txt 2>&1 || { cat added.txt; exit 1; }
 # `stet add` can report a guard that `stet prove` has ruled out, so the gate wouldn't see it.
 if grep -Ei 'guard|panic|loop' added.txt; then exit 1; fi
 
-sed -n '/^```stet$/,/^```$/p' "$package/README.md" | grep -v '^```' > src/main.stet
+example() {
+  awk -v wanted="$1" '/^```/ { inside = /stet/ && ++seen == wanted; next } inside' "$package/README.md"
+}
+
+example 2 > src/main.stet
+test "$(stet run)" = "watched: instruction 2 of block 0 wrote address 4
+it now holds 7"
+
+example 1 > src/main.stet
 test "$(stet run)" = "halted: r1 = 42, 5 cycles, 0 wasted"
 
 # A user's own claims can rest on the package's.
@@ -27,6 +35,12 @@ pub fn ignores_timing(image: [u8], start: Machine, timing: Timing) -> Bool {
   program = Program.load(image)
   var one = copy start, other = copy start
   program.run(edit one, 10).stop == program.run(edit other, 10, timing).stop and one == other
+}
+
+pub fn stops_at_watch(image: [u8], edit machine: Machine, watch: blockproc.Watch) -> Bool {
+  claim never panics
+
+  Program.load(image).run(edit machine, 10, watch: watch).stop is :watched(_, _, _)
 }
 END
 stet prove
