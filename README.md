@@ -88,26 +88,25 @@ fn main() {
 The block's stores are then in memory and its outputs in the registers, and another `run` carries on where its exit leads. If the block halted, as this one did, `machine.next_block` is none. A block that faults or gets stuck writes nothing, so it reports its failure and not `watched`. ISA.md has the exact rules.
 
 ## What's proved
-`Program.run` is proved to give the registers, the memory, the next block, the number of commits and the reason for stopping that ISA.md's rules do, for every program, machine, timing and watch. Three files state those rules, with no cycles and nothing carried between blocks but the machine: src/soundness.stet says which blocks may run, src/dataflow.stet which token each instruction sends, and src/ending.stet how a block ends and which store a watch names. `outcome`, in src/program.stet, joins blocks into a run. In particular:
+`Program.run` is proved to give the registers, the memory, the next block, the number of commits and the reason for stopping that ISA.md's rules do, for every program, machine, timing and watch. In particular:
 - A block commits only when every register and store that its header declares has a value or an empty token, and exactly one exit has fired. A fault that reaches one of those or an exit stops it.
 - A commit changes just the declared registers that were sent values, and the bytes of the stores that executed. The next block is the one that the fired exit names.
 - However a run stops, the machine holds just what the blocks before that point committed. A faulting or stuck block changes nothing.
 - A load issues only once every store with a lower number has sent its token, and sees the bytes of just those that executed. A commit makes the stores in numbered order.
-- No token or queued store that's left over from one block affects another's results.
+- A block's results depend only on the registers and memory that it finds, and on nothing else that an earlier block left behind.
 - The timing, with its overlap and its guesses, changes neither the results nor why a run stops. An output is reported as unaccounted only if it could never get a token, so waiting for an older block never makes a block stuck.
-- No watched byte changes before the block that a run stops at with `watched`, or at all if it stops for another reason. The store that's named is in that block, and is its lowest-numbered one to write a watched byte. The address is the lowest watched one that it wrote.
+- A watched byte can change only in a run's last block, and the run then reports `watched`. That names the block's lowest-numbered store to a watched byte, and the lowest watched address that this store wrote.
 - If no committed store has a watched byte, the results and the reason for stopping are just as they are without a watch. That the counts of cycles, instructions and guesses are too is only tested.
 - `Program.new` accepts just the blocks that ISA.md allows, and those are the blocks that run. The same goes for `Program.load`, of the blocks that `decode` reads.
 - `decode` reads back any blocks that `encode` writes. It accepts just the images that are whole blocks, one after another, and ignores none of their bits.
 - A run commits at most `max_blocks` blocks, and executes and wastes no more instructions than it fetched.
-- `mispredicted` and `discarded` are 0 unless blocks overlap and the predictor is `last`. A run has no more wrong guesses than blocks that another followed. Its `discarded` instructions are no more than it wasted, or than it fetched and didn't execute.
-- With `in_flight` at 1, a block's fetch begins just as the last commit ends.
-- Of the blocks that are recorded as in flight, no more than `in_flight` share a cycle. No block starts more than `issue_width` instructions in a cycle, and nor do the starts that overlapping blocks record add up to more. That every block and every start is recorded, at the right cycle, is only tested.
+- `mispredicted` and `discarded` are 0 unless blocks overlap and the predictor is `last`. `mispredicted` is at most the number of blocks that ran, less the last. `discarded` is at most `wasted`, and at most `fetched` less `executed`.
+- No more than `in_flight` blocks are in flight at once, and no more than `issue_width` instructions start in a cycle. With `in_flight` at 1, a block's fetch begins just as the last commit ends. These three are only partly proved: they hold provided that the simulator moves its clock on, and records every block and instruction at the right cycle, which is only tested.
 - Nothing in the package can panic or loop forever, whatever text, bytes, blocks, machine, timing or watch it's given.
 
 ## Where the proofs stop
-- The rules share three things with the processor: the arithmetic in src/alu.stet, the limits and the opcodes' kinds in src/isa.stet, and the order of a stored number's bytes, which is `byte_of` in src/store_queue.stet. Of the arithmetic, it's only proved that nothing but a division by zero faults.
-- That those rules say what ISA.md's words do is for a reader to judge, and for the model below to test.
+- The proofs compare the processor with a second statement of ISA.md's rules, which has no cycles. src/soundness.stet says which blocks may run, src/dataflow.stet which token each instruction sends, and src/ending.stet how a block ends and which store a watch names. `outcome`, in src/program.stet, joins blocks into a run. That these say what ISA.md's words do is for a reader to judge, and for the model below to test.
+- Those rules share some code with the processor, so a slip there would be in both: the arithmetic in src/alu.stet, the limits and the opcodes' kinds in src/isa.stet, `max_blocks_per_run`, which stops any run after about a trillion blocks, and the order of a stored number's bytes, which is `byte_of` in src/store_queue.stet. Of the arithmetic, it's only proved that nothing but a division by zero faults.
 - Running out of memory isn't covered, and nor is your own code, as when it puts 65 instructions in a `Block`.
 - `stet add` proves the package again, which takes a minute or two. A function of yours that calls it can then `claim never panics`. But Stet doesn't yet accept a call of `run` in a file that says `must not panic`, so use `must only panic explicitly` there.
 
