@@ -99,10 +99,12 @@ A run may have a *watch*: the addresses from `from` up to, but not including, `u
 
 When a block commits a store that has a watched byte, that block is the run's last, and the reason is `watched`, even if the block also halts or reaches `max_blocks`. The block commits whole, so the next block is where its exit leads. `watched` gives the block's number, the store's slot, and the lowest watched address that this store wrote. If several of the block's stores qualify, it names the one with the lowest number, whatever their slots.
 
-Storing the value that's already there counts, and so does a store that a later one overwrites. Loads, canceled stores and discarded blocks don't. Nor do the stores of a block that faults or gets stuck, since it writes nothing. Watching costs no cycles.
+Storing the value that's already there counts, and so does a store that a later one overwrites. Loads, canceled stores and discarded blocks don't. Nor do the stores of a block that faults or gets stuck, since it writes nothing, so the run reports that failure. Watching costs no cycles.
 
 ## The binary format
 An image is its blocks, one after another. Numbers are little-endian. A block has a header of 12 bytes, and then 8 bytes for each instruction. There's no checksum.
+
+Two images that are joined make one, and every jump then counts from the first block of the whole. So the second image's jumps no longer lead to the blocks that they did.
 
 | Header's bytes | Contents |
 |-|-|
@@ -122,6 +124,6 @@ An image is its blocks, one after another. Numbers are little-endian. A block ha
     block NAME writes r1 r2 stores 0 3
       LABEL: OPCODE if_true @3 #-8 -> r1 OTHER.left   ; A comment
 
-A line ends with LF or CR LF. Spaces or tabs separate the words, and all are optional except `block NAME` and the opcode. `@3` is a load's or a store's number, which is 0 if it's left out, and `#-8` is an immediate, in decimal. A `read` may name its register, as in `read r1`, and a `jump` its block, as in `jump NAME`. A target is a register, or a label in the same block followed by `.left`, `.right` or `.predicate`.
+A line ends with LF or CR LF. Spaces or tabs separate the words, and all are optional except `block NAME` and the opcode. `@3` is a load's or a store's number, and `#-8` is an immediate, in decimal. On any instruction, `@0` means the same as no number. A `read` may name its register, as in `read r1`, and a `jump` its block, as in `jump NAME`. A target is a register, or a label in the same block followed by `.left`, `.right` or `.predicate`.
 
 A name or a label is any word without a `;`, except that a block's name can't be `if_true`, `if_false` or `->`, or begin with `#` or `@`, since those mean something else after `jump`. Declaring a register or a store twice is the same as declaring it once.

@@ -1,7 +1,7 @@
 # Notes
 
 ## Open questions
-- **What if a store to a watched byte executes, and its block then faults or gets stuck?** The watch was asked to stop at any store that executes, with the block's stores in memory, but rules 1 and 2 say that this block can't commit. Here those rules win: the run reports `faulted` or `stuck`, just as it does without a watch, since no watched byte was written. Reporting `watched` would hide the failure.
+None.
 
 ## Rules that always hold
 1. My block commits only when every output that it declares has a value or an empty token, and exactly one exit has fired.
@@ -14,6 +14,8 @@
 8. With `in_flight` at 1, under any predictor, a run's counts are the sums of its blocks' own, and `mispredicted` and `discarded` are 0.
 9. No watched byte ever changes without the run stopping at that block and naming a store that wrote a watched byte.
 10. If no store touches a watched byte, my results and counts are just as they are without a watch.
+11. The calls that I use to write and read an image give me back just the blocks that I wrote, and refuse any bytes that aren't whole blocks.
+12. Every syntax error quotes something that I wrote on the line that it names, and never nothing.
 
 ## Other rules
 ISA.md gives the processor's rules. Beyond those:

@@ -1,6 +1,6 @@
 // Writes random programs as text, in the ways that ISA.md allows, and reads them back.
 
-import blockproc { Block, Instruction, Target, assemble }
+import blockproc { Block, Instruction, Opcode, Target, assemble, encode }
 import random { Rng }
 import ./generator { random_block }
 
@@ -96,4 +96,9 @@ test "a name may contain any word or mark of the text form" {
   expect can_name_a_block(
     each("block", "writes", "jump", "r1", "0", "-1", ".L1", "if_true2", "->x")
   )
+}
+
+test "`@0` is the same as no number, on any instruction" {
+  name = each(Opcode.all).name
+  expect encode(assemble("block a\n{name} @0")) == encode(assemble("block a\n{name}"))
 }
