@@ -73,6 +73,8 @@ Every other instruction takes one cycle, and so does one that sends a fault. Can
 
 An instruction is *useful* if it executed, its block committed, and its token decided an output, either directly or through other instructions. That includes a comparison that canceled a store. Every other fetched instruction is *wasted*. Where two tokens could cancel an instruction, the first to arrive gets the credit, or both if they tie, so waste can vary with the timing.
 
+A better timing can cost cycles, so `perfect` isn't a lower bound. Since the lowest ready slots go first, an instruction that's ready earlier may take the turn of one that the block needs sooner. [README.md](README.md#comparing-timings) works through a program that takes 19 cycles under `wait` and 20 under `perfect`.
+
 ## Overlapping blocks
 Each run starts at cycle 0, with nothing in flight and no history. Whatever arrives or comes free at a cycle can be used in that cycle.
 

@@ -43,7 +43,7 @@ fn main() {
 
 Always look at `report.stop`, which is `halted`, `block_limit`, `bad_start`, `faulted(…)`, `stuck(…)` or `watched(…)`. The machine is left as the last committed block left it, so another `run` carries on, and a `max_blocks` of 1 takes a single step. The report also counts `committed` blocks, `cycles`, and `fetched`, `executed` and `wasted` instructions.
 
-Blocks run one at a time unless you ask for more, as in `Timing { in_flight: 4, predictor: :last }`. The other predictors are `:perfect` and `:wait`. The report then counts `mispredicted` exits, and the instructions that were `discarded` behind them. Each `run` starts with nothing in flight and no history, so take your counts from one long run, and not from single steps.
+Blocks run one at a time unless you ask for more, as in `Timing { in_flight: 4, predictor: :last }`. The other predictors are `:perfect` and `:wait`. The report then counts `mispredicted` exits, and the instructions that were `discarded` behind them. Each `run` starts with nothing in flight and no history, so take your counts from one long run, and not from single steps. `:perfect` isn't a lower bound on cycles, so read [Comparing timings](#comparing-timings) before you measure the others against it.
 
 A compiler can skip the text, and build `Block` and `Instruction` values. Putting 65 instructions in a `Block` panics, so use `Instructions.of(list)` to test whether they fit. Making a `Timing` outside ISA.md's ranges panics too, so test a number from outside with `PerCycle.of(width)`, `Latency.of(cycles)` or `InFlight.of(blocks)`.
 
@@ -53,6 +53,24 @@ demo/main.stet compares a branching loop with a predicated one, alone and under 
     stet build bench/main.stet -o tmp/bench && tmp/bench
 
 On one core, the benchmark simulated about 70 to 190 million instructions a second with one block in flight, and 25 to 50 million with eight. It loaded 50,000 full blocks in 0.4 s and 440 MB.
+
+## Comparing timings
+**A better timing can cost cycles, so `perfect` isn't a lower bound.** It never guesses wrong, but `wait` or `last` may still finish sooner, and so may a longer latency. That's because the lowest ready slots go first, whatever the block is waiting for. A timing that makes one instruction ready earlier can let it take the turn of another that matters more.
+
+With `issue_width` 1 and `in_flight` 2, this program takes 19 cycles under `wait`, and 20 under `perfect` and under `last`:
+
+    block a writes r1
+         read r1      -> m.left
+      m: mul #1       -> r1
+         jump b
+    block b writes r1 r2
+         read r1      -> d.left
+      m: mul #1       -> r2
+      d: div #1       -> r1
+         constant #1  -> m.left
+         halt
+
+Block `a`'s r1 arrives at cycle 5, and block `b` then starts its `read`. Under `wait`, `b` has only just been fetched, so its slow `div` goes next, at cycle 6. Under `perfect`, `b` was fetched early, and started its `constant` at cycle 4. So its `mul` is ready at cycle 6 too, and has the lower slot, which holds the `div` back until cycle 7.
 
 ## Finding the store that wrote a byte
 Give a run a `Watch`, and it stops after the first block that commits a store to any address from `from` up to, but not including, `until`.

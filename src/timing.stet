@@ -17,7 +17,7 @@ pub const max_in_flight = 8
 pub type Predictor =
   // The block that followed it on its previous turn, or with no such turn, the next by number.
   | last
-  // The right block.
+  // The right block. This isn't a lower bound on cycles, as README.md shows.
   | perfect
   // Nothing.
   | wait

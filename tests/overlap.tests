@@ -192,3 +192,16 @@ test "a turn that needed no guess still goes into the history" {
     run(slow_write + "block b | jump b", edit machine, Timing { in_flight: 2 }, max_blocks: 4)
   expect counts(report) == [4, 19, 6, 6, 0, 0, 0]
 }
+
+// README.md works through this under "Comparing timings".
+test "`perfect` can take more cycles than `wait`" {
+  source = """
+    block a writes r1 | read r1 -> m.left | m: mul #1 -> r1 | jump b
+    block b writes r1 r2 | read r1 -> d.left | m: mul #1 -> r2 | d: div #1 -> r1
+    constant #1 -> m.left | halt
+    """
+  (predictor, cycles): (Predictor, Int) = each((:wait, 19), (:perfect, 20), (:last, 20))
+  var machine = Machine {}
+  report = run(source, edit machine, Timing { issue_width: 1, in_flight: 2, predictor })
+  expect report.stop == :halted and machine.registers[1..3] == [0, 1] and report.cycles == cycles
+}
