@@ -8,7 +8,7 @@ must terminate
 must be proved
 
 import ./src/assembler
-import ./src/binary
+import ./src/binary { is_image_of }
 import ./src/checker
 import ./src/isa
 import ./src/machine
@@ -54,7 +54,31 @@ pub type Flaw = checker.Flaw
 pub fn assemble(source: Str) -> List<Block> fails SyntaxError { assembler.assemble(source) }
 
 // Writes blocks in the binary format, without checking them.
-pub fn encode(blocks: [Block]) -> List<u8> { binary.encode(blocks) }
+pub fn encode(blocks: [Block]) -> List<u8> {
+  claim is_image_of(result, blocks)
+
+  binary.encode(blocks)
+}
 
 // Reads blocks from the binary format, without checking how their instructions are connected.
-pub fn decode(image: [u8]) -> List<Block> fails Damaged { binary.decode(image) }
+pub fn decode(image: [u8]) -> List<Block> fails Damaged {
+  // It returns the blocks that the image holds, and refuses only bytes that are the image of none.
+  claim if succeeds { is_image_of(image, result) }
+  claim every written: List<Block> {
+    if is_image_of(image, written) { succeeds and result == written }
+  }
+
+  binary.decode(image)
+}
+
+pub proof fn images_read_back(blocks: List<Block>) {
+  claim decode(encode(blocks)) returns read and read == blocks
+}
+
+// `Program.load` is `decode` and then `Program.new`.
+pub proof fn loading_decodes(image: [u8]) {
+  claim if Program.load(image) returns loaded { loaded.source() == decode(image) }
+  claim if decode(image) returns blocks {
+    (Program.load(image) succeeds) == (Program.new(blocks) succeeds)
+  }
+}

@@ -147,7 +147,7 @@ fn decode_target(byte: u8) -> Target? {
 }
 
 // The bytes are these blocks, one after another, and nothing else.
-spec fn is_image_of(image: [u8], blocks: [Block]) -> Bool {
+pub spec fn is_image_of(image: [u8], blocks: [Block]) -> Bool {
   image.size == offset_of(blocks, blocks.size) and begins_with(image, blocks, blocks.size)
 }
 
@@ -187,10 +187,6 @@ spec fn instruction_at(image: [u8], offset: Int, slot: Int) -> Instruction? {
   at = offset + header_size + slot * instruction_size
   if not (0 <= at <= image.size - instruction_size) { return none }
   decode_instruction(image[at..at + instruction_size])
-}
-
-pub proof fn images_read_back(blocks: List<Block>) {
-  claim decode(encode(blocks)) returns read and read == blocks
 }
 
 // `is_image_of` takes `decode_instruction` on trust, so this rules out one that ignores a bit.
