@@ -116,7 +116,7 @@ The block's stores are then in memory and its outputs in the registers, and anot
 - A watched byte can change only in a run's last block, and the run then reports `watched`. That names the block's lowest-numbered store to a watched byte, and the lowest watched address that this store wrote.
 - If no committed store has a watched byte, the results and the reason for stopping are just as they are without a watch. That the counts of cycles, instructions and guesses are too is only tested.
 - `Program.new` accepts just the blocks that ISA.md allows, and those are the blocks that run. The same goes for `Program.load`, of the blocks that `decode` reads.
-- `decode` reads back any blocks that `encode` writes. It accepts just the images that are whole blocks, one after another, and ignores none of their bits.
+- `blockproc.decode` reads back any blocks that `blockproc.encode` writes. It accepts just the images that are whole blocks, one after another, and ignores none of their bits: `encode` writes what it read as the same bytes.
 - A run commits at most `max_blocks` blocks, and executes and wastes no more instructions than it fetched.
 - `mispredicted` and `discarded` are 0 unless blocks overlap and the predictor is `last`. `mispredicted` is at most the number of blocks that ran, less the last. `discarded` is at most `wasted`, and at most `fetched` less `executed`.
 - No more than `in_flight` blocks are in flight at once, and no more than `issue_width` instructions start in a cycle. With `in_flight` at 1, a block's fetch begins just as the last commit ends. These three are only partly proved: they hold provided that the simulator moves its clock on, and records every block and instruction at the right cycle, which is only tested.

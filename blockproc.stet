@@ -75,6 +75,13 @@ pub proof fn images_read_back(blocks: List<Block>) {
   claim decode(encode(blocks)) returns read and read == blocks
 }
 
+// So `decode` ignores no byte and no bit.
+pub proof fn images_write_back(image: [u8]) {
+  claim if decode(image) returns blocks { encode(blocks) == image }
+
+  if decode(image) returns blocks { binary.blocks_have_one_image(encode(blocks), image, blocks) }
+}
+
 // `Program.load` is `decode` and then `Program.new`.
 pub proof fn loading_decodes(image: [u8]) {
   claim if Program.load(image) returns loaded { loaded.source() == decode(image) }

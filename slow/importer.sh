@@ -37,6 +37,12 @@ pub fn ignores_timing(image: [u8], start: Machine, timing: Timing) -> Bool {
   program.run(edit one, 10).stop == program.run(edit other, 10, timing).stop and one == other
 }
 
+pub fn reads_back(blocks: List<blockproc.Block>) -> Bool {
+  claim succeeds and result
+
+  blockproc.decode(blockproc.encode(blocks)) == blocks
+}
+
 pub fn stops_at_watch(image: [u8], edit machine: Machine, watch: blockproc.Watch) -> Bool {
   claim never panics
 
