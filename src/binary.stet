@@ -218,12 +218,9 @@ proof fn block_has_one_form(one: [u8], other: [u8], offset: Int, block: Block) {
   require has_block_at(one, offset, block), has_block_at(other, offset, block)
   claim every at in offset..offset + size_of(block) { one[at] == other[at] }
 
-  prove every at in offset..offset + header_size { one[at] == other[at] }
   prove every at in offset + header_size..offset + size_of(block) { one[at] == other[at] } by {
     slot = (at - offset - header_size) / instruction_size
     start = offset + header_size + slot * instruction_size
-    prove instruction_at(one, offset, slot) == block.instructions[slot]
-    prove instruction_at(other, offset, slot) == block.instructions[slot]
     instructions_have_one_form(one[start..start + instruction_size])
     instructions_have_one_form(other[start..start + instruction_size])
   }
