@@ -63,6 +63,25 @@ test complaint {
   "block a\nx: halt\nblock b\nadd -> x.left" => "line 4: `x` isn't defined"
 }
 
+test "a label needs a name" {
+  expect complaint("block a\n: halt") == "line 2: `:` doesn't belong here"
+  expect complaint("block a\n: halt\n: halt") == "line 2: `:` doesn't belong here"
+  expect complaint("block a\nconstant #1 -> .left\n: move") == "line 3: `:` doesn't belong here"
+  expect complaint("block a\n:") == "line 2: `:` needs an instruction after it"
+  expect complaint("block a\n:\n:") == "line 2: `:` needs an instruction after it"
+}
+
+test "a label with no name hides no other mistake" {
+  expect complaint("block a\n: stop") == "line 2: `stop` isn't an opcode"
+  expect complaint("block a\n: halt\nblock b\nstop") == "line 4: `stop` isn't an opcode"
+  expect complaint("block a\nadd -> .left\n:") == "line 3: `:` needs an instruction after it"
+}
+
+test "a label may contain `.` or `:`" {
+  expect complaint("block a\nconstant #1 -> .L1.left\n.L1: move\nhalt") == "accepted"
+  expect complaint("block a\nconstant #1 -> :.left\n:: move\nhalt") == "accepted"
+}
+
 test "a block holds 64 instructions" {
   expect assemble("block a" + "\nhalt".repeat(64))[0].instructions.size == 64
   expect assemble("block a" + "\nhalt".repeat(65)) fails SyntaxError {
