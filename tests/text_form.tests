@@ -98,6 +98,18 @@ test "a name may contain any word or mark of the text form" {
   )
 }
 
+test "a label is accepted just if it's a word, and a target then finds it" {
+  label = List.filled_by(each(0..=2), _ => copy each(pieces)).join("")
+  alone = "block a\n{label}: halt"
+  targeted = "block a\nconstant #1 -> {label}.left\n{label}: move"
+  if label.is_empty() {
+    expect assemble(each(alone, targeted)) fails _
+  } else {
+    expect assemble(alone) == assemble("block a\nhalt")
+    expect assemble(targeted)[0].instructions[0].targets[0] == :left(1)
+  }
+}
+
 test "`@0` is the same as no number, on any instruction" {
   name = each(Opcode.all).name
   expect encode(assemble("block a\n{name} @0")) == encode(assemble("block a\n{name}"))
