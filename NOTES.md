@@ -24,3 +24,4 @@ ISA.md gives the processor's rules. Beyond those:
 - A `max_blocks` above `max_blocks_per_run`, which is a little over a trillion, counts as that. The run reports `block_limit` there, and another carries on.
 - A report counts only its own call of `run`, and a watch lasts only for that call.
 - An empty image is a program with no blocks, and starting it reports `bad_start`.
+- A lone `:` before an instruction is reported only if the text has no other syntax error.

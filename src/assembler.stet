@@ -54,7 +54,16 @@ pub fn assemble(source: Str) -> List<Block> fails SyntaxError {
     block_numbers[name] = number
   }
 
-  sections.map(section => parse_block(section, block_numbers))
+  blocks = sections.map(section => parse_block(section, block_numbers))
+
+  // A label needs a name. This comes last, so that any other mistake is reported first.
+  for section in sections {
+    for line in section.body {
+      if line.words[0] == ":" { fail line.error(":", :unexpected) }
+    }
+  }
+
+  blocks
 }
 
 fn split_sections(source: Str) -> List<Section> {
@@ -81,7 +90,7 @@ fn parse_block(section: Section, block_numbers: Map<Text, Int>) -> Block {
   var labels = Map<Text, Slot>()
   for slot, line in section.body {
     label = line.label() else continue
-    if labels.has(label) { fail line.error(label, :repeated) }
+    if label != "" and labels.has(label) { fail line.error(label, :repeated) }
     labels[label] = slot
   }
 
