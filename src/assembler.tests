@@ -54,6 +54,7 @@ test complaint {
   "block a\nadd #1 #2"                       => "line 2: `#2` doesn't belong here"
   "block a\nload8 @1 @2"                     => "line 2: `@2` doesn't belong here"
   "block a\nload8 @x"                        => "line 2: `x` isn't a number that fits here"
+  "block a\nload8 @"                         => "line 2: `@` isn't a number that fits here"
   "block a\nhalt if_true if_false"           => "line 2: `if_false` doesn't belong here"
   "block a\nadd #2147483648"                 => "line 2: `#2147483648` isn't a number that fits here"
   "block a\nadd #one"                        => "line 2: `#one` isn't a number that fits here"
@@ -61,6 +62,9 @@ test complaint {
   "block a\nadd -> r1 r2 r3"                 => "line 2: `->` needs one or two targets after it"
   "block a\nx: add -> x.up"                  => "line 2: `x.up` doesn't end in .left, .right or .predicate"
   "block a\nx: halt\nblock b\nadd -> x.left" => "line 4: `x` isn't defined"
+  "block a\nconstant #1 -> x.left\nhalt"     => "line 2: `x` isn't defined"
+  "block a\nconstant #1 -> .left\nhalt"      => "line 2: `.left` isn't defined"
+  "block a\nconstant #1 -> .\nhalt"          => "line 2: `.` isn't defined"
 }
 
 test "a label needs a name" {
