@@ -7,7 +7,7 @@ must not panic
 must terminate
 must be proved
 
-import ./src/assembler
+import ./src/assembler { quotes_its_line }
 import ./src/binary { is_image_of }
 import ./src/checker
 import ./src/isa
@@ -51,7 +51,11 @@ pub type Invalid = program.Invalid
 pub type Flaw = checker.Flaw
 
 // Reads blocks from their text form, without checking how their instructions are connected.
-pub fn assemble(source: Str) -> List<Block> fails SyntaxError { assembler.assemble(source) }
+pub fn assemble(source: Str) -> List<Block> fails SyntaxError {
+  claim if fails error { quotes_its_line(error, source.lines()) }
+
+  assembler.assemble(source)
+}
 
 // Writes blocks in the binary format, without checking them.
 pub fn encode(blocks: [Block]) -> List<u8> {

@@ -26,6 +26,7 @@ pub SyntaxError is Shown {
 
 // A line that isn't blank, without its comment.
 type Line { number: Int, words: List<Text> } where words.size > 0
+  claim every word in @words { word.size > 0 }
 
 // The lines of one block.
 type Section { header: Line, body: List<Line> }
@@ -45,6 +46,8 @@ fn role_of(word: Str) -> Role {
 }
 
 pub fn assemble(source: Str) -> List<Block> fails SyntaxError {
+  claim if fails error { quotes_its_line(error, source.lines()) }
+
   sections = split_sections(source)
   var block_numbers = Map<Text, Int>()
   for number, section in sections {
@@ -54,7 +57,9 @@ pub fn assemble(source: Str) -> List<Block> fails SyntaxError {
     block_numbers[name] = number
   }
 
-  blocks = sections.map(section => parse_block(section, block_numbers))
+  // With `map`, the proof couldn't use what `parse_block` claims of its failures.
+  var blocks = List<Block>()
+  for section in sections { blocks.push(parse_block(section, block_numbers)) }
 
   // A label needs a name. This comes last, so that any other mistake is reported first.
   for section in sections {
@@ -67,6 +72,15 @@ pub fn assemble(source: Str) -> List<Block> fails SyntaxError {
 }
 
 fn split_sections(source: Str) -> List<Section> {
+  claim if fails error { quotes_its_line(error, source.lines()) }
+  claim if succeeds {
+    every section in result {
+      section.header.words[0] == "block"
+        and section.header.is_from(source.lines())
+        and every line in section.body { line.is_from(source.lines()) }
+    }
+  }
+
   var sections = List<Section>()
   for index, text in source.lines() {
     words: List<Text> = text.cut(';').0.words().map(word => copy word)
@@ -84,6 +98,10 @@ fn split_sections(source: Str) -> List<Section> {
 }
 
 fn parse_block(section: Section, block_numbers: Map<Text, Int>) -> Block {
+  claim if fails error {
+    section.header.is_quoted_by(error) or any line in section.body { line.is_quoted_by(error) }
+  }
+
   (writes, stores) = section.header.declarations()
   if section.body.get(slot_count) is some(line) { fail line.error(line.words[0], :block_too_long) }
 
@@ -100,6 +118,8 @@ fn parse_block(section: Section, block_numbers: Map<Text, Int>) -> Block {
 
 // Returns the masks of the registers and the stores in a line such as "block b writes r1 stores 0".
 fn Line.declarations(self) -> (u32, u32) {
+  claim if fails error { @is_quoted_by(error) }
+
   var writes = u32(0), stores = u32(0)
   var heading: Str = ""
   for at in 2..@words.size {
@@ -122,6 +142,8 @@ fn Line.declarations(self) -> (u32, u32) {
 fn Line.label(self) -> Str? { @words[0].strip_suffix(":") }
 
 fn Line.instruction(self, labels: Map<Text, Slot>, block_numbers: Map<Text, Int>) -> Instruction {
+  claim if fails error { @is_quoted_by(error) }
+
   words = @words[Int(@label() is not none)..]
   name = words.first() else fail @error(@words[0], :missing_opcode)
   opcode = Opcode.from_name(name) else fail @error(name, :unknown_opcode)
@@ -140,6 +162,9 @@ fn Line.instruction(self, labels: Map<Text, Slot>, block_numbers: Map<Text, Int>
 
 // Reads the words between an opcode and its arrow, which may come in any order.
 fn Line.fields(self, opcode: Opcode, words: [Text], block_numbers: Map<Text, Int>) -> Instruction {
+  proved require every word in words { @words.has(word) }
+  claim if fails error { @is_quoted_by(error) }
+
   var instruction = Instruction { opcode }, has_order = false
   for word in words {
     role = role_of(word)
@@ -201,4 +226,26 @@ fn Line.order(self, digits: Str) -> Order {
 
 fn Line.error(self, word: Str, mistake: Mistake) -> SyntaxError {
   SyntaxError { line: @number, word, mistake }
+}
+
+// The error quotes all or part of a word on the line that it names, and never nothing.
+pub spec fn quotes_its_line(error: SyntaxError, lines: [Str]) -> Bool {
+  lines.get(error.line - 1) is some(text)
+    and any word in words_of(text) { is_quote_from(word, error.word) }
+}
+
+// A comment's words don't count.
+spec fn words_of(text: Str) -> List<List<u8>> { text.bytes.cut(';').0.word_list() }
+
+spec fn is_quote_from(word: [u8], quote: [u8]) -> Bool {
+  quote.size > 0 and (word.starts_with(quote) or word.ends_with(quote))
+}
+
+spec fn Line.is_quoted_by(self, error: SyntaxError) -> Bool {
+  error.line == @number and any word in @words { is_quote_from(word, error.word) }
+}
+
+// The line's words are on the line of the source that has its number.
+spec fn Line.is_from(self, lines: [Str]) -> Bool {
+  lines.get(@number - 1) is some(text) and every word in @words { words_of(text).has(word) }
 }
