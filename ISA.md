@@ -129,3 +129,5 @@ Two images that are joined make one, and every jump then counts from the first b
 A line ends with LF or CR LF. Spaces or tabs separate the words, and all are optional except `block NAME` and the opcode. `@3` is a load's or a store's number, and `#-8` is an immediate, in decimal. On any instruction, `@0` means the same as no number. A `read` may name its register, as in `read r1`, and a `jump` its block, as in `jump NAME`. A target is a register, or a label in the same block followed by `.left`, `.right` or `.predicate`.
 
 A name or a label is any word without a `;`, except that a block's name can't be `if_true`, `if_false` or `->`, or begin with `#` or `@`, since those mean something else after `jump`. So a label may contain `:` or `.`, but a lone `:` before an instruction is refused. Declaring a register or a store twice is the same as declaring it once.
+
+A syntax error gives a line's number, and quotes the word or the part of a word that's at fault. If that part is empty, as in `@` or `.left`, it quotes the whole word.

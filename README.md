@@ -117,6 +117,7 @@ The block's stores are then in memory and its outputs in the registers, and anot
 - If no committed store has a watched byte, the results and the reason for stopping are just as they are without a watch. That the counts of cycles, instructions and guesses are too is only tested.
 - `Program.new` accepts just the blocks that ISA.md allows, and those are the blocks that run. The same goes for `Program.load`, of the blocks that `decode` reads.
 - `blockproc.decode` reads back any blocks that `blockproc.encode` writes. It accepts just the images that are whole blocks, one after another, and ignores none of their bits: `encode` writes what it read as the same bytes.
+- Every `SyntaxError` from `blockproc.assemble` quotes all or part of a word on the line that it names, and never nothing.
 - A run commits at most `max_blocks` blocks, and executes and wastes no more instructions than it fetched.
 - `mispredicted` and `discarded` are 0 unless blocks overlap and the predictor is `last`. `mispredicted` is at most the number of blocks that ran, less the last. `discarded` is at most `wasted`, and at most `fetched` less `executed`.
 - No more than `in_flight` blocks are in flight at once, and no more than `issue_width` instructions start in a cycle. With `in_flight` at 1, a block's fetch begins just as the last commit ends. These three are only partly proved: they hold provided that the simulator moves its clock on, and records every block and instruction at the right cycle, which is only tested.
@@ -135,5 +136,5 @@ No rule rests on a check at run time. A build still has some guards, which are p
 - With overlap, those counts and the two about guesses: when a block is fetched, what's guessed, what a read or a load waits for, and who gets the width. They match cases worked by hand, and a second model that moves all the blocks in flight a cycle at a time. With `in_flight` at 1, under each predictor, they match the first model, which has no overlap.
 - With a watch, all those counts. They match both models, and a run with no watch that ends at the same block.
 - Which flaw the checker names when it refuses a block, and the text of each message.
-- What the assembler makes of a text. Random programs are written out with awkward names, and read back.
+- What the assembler makes of a text, which texts it refuses, and which line, word and mistake it picks. Random programs are written out with awkward names, and read back.
 - That an instruction's bytes, the opcodes' numbers and the default timing are the ones that ISA.md gives.

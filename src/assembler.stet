@@ -131,7 +131,7 @@ fn Line.declarations(self) -> (u32, u32) {
 
     match heading {
       "writes" => writes |= u32(1) << @register(word)
-      "stores" => stores |= u32(1) << @order(word)
+      "stores" => stores |= u32(1) << @order(word, word)
       else => fail @error(word, :unexpected)
     }
   }
@@ -173,7 +173,7 @@ fn Line.fields(self, opcode: Opcode, words: [Text], block_numbers: Map<Text, Int
       instruction.condition = condition
     } else if role is :order(digits) {
       if has_order { fail @error(word, :unexpected) }
-      instruction.order = @order(digits)
+      instruction.order = @order(word, digits)
       has_order = true
     } else {
       if instruction.immediate is not none { fail @error(word, :unexpected) }
@@ -201,7 +201,7 @@ fn Line.immediate(self, opcode: Opcode, word: Str, block_numbers: Map<Text, Int>
 fn Line.target(self, word: Str, labels: Map<Text, Slot>) -> Target {
   (label, suffix) = word.cut_last('.')
   input = suffix else return :register(@register(word))
-  slot = labels.get(label) else fail @error(label, :unknown_name)
+  slot = labels.get(label) else fail @error_in(word, label, :unknown_name)
   match input {
     "left" => :left(slot)
     "right" => :right(slot)
@@ -219,13 +219,18 @@ fn parse_register(word: Str) -> Register? {
   Register.of(try digits.parse_digits(10))
 }
 
-fn Line.order(self, digits: Str) -> Order {
-  number = digits.parse_digits(10) else fail @error(digits, :bad_number)
-  Order.of(number) else fail @error(digits, :bad_number)
+fn Line.order(self, word: Str, digits: Str) -> Order {
+  number = digits.parse_digits(10) else fail @error_in(word, digits, :bad_number)
+  Order.of(number) else fail @error_in(word, digits, :bad_number)
 }
 
 fn Line.error(self, word: Str, mistake: Mistake) -> SyntaxError {
   SyntaxError { line: @number, word, mistake }
+}
+
+// Quotes the part of a word that's at fault, or the whole word if that part is empty.
+fn Line.error_in(self, word: Str, part: Str, mistake: Mistake) -> SyntaxError {
+  @error(if part.is_empty() { word } else { part }, mistake)
 }
 
 // The error quotes all or part of a word on the line that it names, and never nothing.
