@@ -114,3 +114,9 @@ test "`@0` is the same as no number, on any instruction" {
   name = each(Opcode.all).name
   expect encode(assemble("block a\n{name} @0")) == encode(assemble("block a\n{name}"))
 }
+
+test "a long text loses no block" {
+  blocks = assemble(List.filled_by(300, n => "block b{n}\njump b{299 - n}\n").join(""))
+  expect blocks.map(block => block.instructions[0].immediate)
+    == List.filled_by(300, n => some(i32(299 - n)))
+}
