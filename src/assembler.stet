@@ -108,6 +108,8 @@ fn parse_block(section: Section, block_numbers: Map<Text, Int>) -> Block {
   var labels = Map<Text, Slot>()
   for slot, line in section.body {
     label = line.label() else continue
+
+    // `assemble` refuses a label with no name, however many there are.
     if label != "" and labels.has(label) { fail line.error(label, :repeated) }
     labels[label] = slot
   }
