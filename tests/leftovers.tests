@@ -1,18 +1,12 @@
 // A run's blocks share one window, and nothing that one leaves there may reach the next.
 
-import blockproc { Machine, Program, Report, Timing, assemble }
+import blockproc { Machine, Program, Report }
 import random
 import ./generator { random_block, random_machine, random_timing }
-
-// Runs on memory that holds 1, 2, 3, 4, on a narrow processor and a wide one.
-fn outcome(source: Str) -> (Report, Machine) {
-  var machine = Machine { memory: [1, 2, 3, 4] }
-  report = Program.new(assemble(source)).run(edit machine, 9, Timing { issue_width: each(1, 64) })
-  (report, machine)
-}
+import ./setup { run_narrow_and_wide }
 
 test "an earlier block's store is neither forwarded nor made again" {
-  (report, machine) = outcome("""
+  (report, machine) = run_narrow_and_wide("""
     block first stores 1
       constant #0 -> save.left
       constant #7 -> save.right
@@ -30,7 +24,7 @@ test "an earlier block's store is neither forwarded nor made again" {
 }
 
 test "a canceled store doesn't revive an earlier block's store of the same number" {
-  (report, machine) = outcome("""
+  (report, machine) = run_narrow_and_wide("""
     block first stores 1
       constant #0 -> save.left save.right
       save: store8 @1
@@ -48,7 +42,7 @@ test "a canceled store doesn't revive an earlier block's store of the same numbe
 }
 
 test "an earlier block's token doesn't stand in for one that never comes" {
-  (report, machine) = outcome("""
+  (report, machine) = run_narrow_and_wide("""
     block first writes r1
       constant #7 -> r1
       jump second
@@ -62,7 +56,7 @@ test "an earlier block's token doesn't stand in for one that never comes" {
 }
 
 test "a token that's still in flight, or a fault that nothing needed, ends with its block" {
-  (report, machine) = outcome("""
+  (report, machine) = run_narrow_and_wide("""
     block first
       constant #60 -> unused.left
       unused: div #{each(0, 5)}
@@ -78,7 +72,7 @@ test "a token that's still in flight, or a fault that nothing needed, ends with 
 }
 
 test "a block that fails leaves just what the blocks before it committed" {
-  (report, machine) = outcome("""
+  (report, machine) = run_narrow_and_wide("""
     block first writes r1 stores 0
       constant #3 -> r1 save.left
       constant #7 -> save.right
@@ -88,7 +82,7 @@ test "a block that fails leaves just what the blocks before it committed" {
       constant #0 -> r1 save.left
       constant #9 -> save.right leave.predicate
       save: store8 @0
-      leave: {each("halt if_false", "halt if_true\nhalt")}
+      leave: {each("halt if_false", "halt if_true | halt")}
     """)
 
   var expected = Machine { memory: [1, 2, 3, 7], next_block: 1 }

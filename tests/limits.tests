@@ -2,14 +2,11 @@
 
 import blockproc {
   Block, InFlight, Instruction, Instructions, Latency, Machine, PerCycle, Program, Report, Timing,
-  Watch, assemble, encode,
+  Watch,
 }
+import ./setup { program_of, run }
 
 const slowest = Timing { fetch_width: 1, issue_width: 1, divide: 65_535, commit: 65_535 }
-
-fn run_once(source: Str, edit machine: Machine) -> Report {
-  Program.load(encode(assemble(source))).run(edit machine, 1, slowest)
-}
 
 test "a chain through all 64 slots, from the last to the first" {
   var source = "block a writes r1\nhalt\nd1: div #-1 -> r1\n"
@@ -18,7 +15,7 @@ test "a chain through all 64 slots, from the last to the first" {
 
   var machine = Machine {}
   cycles = 64 + 2 + 62 * 65_535 + 65_535
-  expect run_once(source, edit machine)
+  expect run(source, edit machine, slowest, max_blocks: 1)
     == Report { stop: :halted, committed: 1, cycles, fetched: 64, executed: 64 }
   expect machine.registers[1] == 5
 }
@@ -34,14 +31,14 @@ test "a read outwaits seven of the slowest blocks" {
   var machine = Machine {}
   timing = Timing { ..slowest, in_flight: 8, predictor: :perfect }
   cycles = 64 + 1 + 20 * (1 + 62 * 65_535) + 65_535
-  expect Program.new(assemble(slow_loop())).run(edit machine, 20, timing)
+  expect run(slow_loop(), edit machine, timing, max_blocks: 20)
     == Report { stop: :block_limit, committed: 20, cycles, fetched: 1280, executed: 1280 }
 }
 
 test "eight full blocks share a width of 1" {
   var machine = Machine {}
   timing = Timing { fetch_width: 64, issue_width: 1, in_flight: 8, predictor: :perfect }
-  program = Program.new(assemble("block a\n" + "constant #0\n".repeat(63) + "jump a"))
+  program = program_of("block a\n" + "constant #0\n".repeat(63) + "jump a")
   expect program.run(edit machine, 20, timing) is Report { cycles: 1282, executed: 1280, .. }
 }
 
@@ -52,7 +49,7 @@ test "one wrong guess discards seven full blocks" {
   }
 
   var machine = Machine {}
-  report = Program.new(assemble(source)).run(edit machine, 2, Timing { ..slowest, in_flight: 8 })
+  report = run(source, edit machine, Timing { ..slowest, in_flight: 8 }, max_blocks: 2)
   expect report is Report { stop: :halted, mispredicted: 1, discarded: 448, .. }
 }
 
@@ -64,7 +61,7 @@ test "a block writes all 32 registers" {
   }
 
   var machine = Machine {}
-  expect run_once("{header}\n{body}", edit machine).stop == :halted
+  expect run("{header}\n{body}", edit machine, slowest, max_blocks: 1).stop == :halted
   for n, value in machine.registers { expect value == n }
 }
 
@@ -77,7 +74,7 @@ test "a byte passes through all 32 loads and stores" {
   }
 
   var machine = Machine { memory: List.filled_by(17, at => u8(7 + at)) }
-  expect run_once("{header}\n{body}", edit machine).stop == :halted
+  expect run("{header}\n{body}", edit machine, slowest, max_blocks: 1).stop == :halted
   expect machine.memory == List.filled(17, u8(7))
 }
 
@@ -89,7 +86,7 @@ test "a watch finds each of the 31 stores that fit in a block" {
     body.add("constant #{n} -> s{n}.left s{n}.right\ns{n}: store8 @{n}\n")
   }
 
-  program = Program.new(assemble("{header}\n{body}"))
+  program = program_of("{header}\n{body}")
   for from in 1..32 {
     var machine = Machine { memory: List.filled(32, u8(0)) }
     expect program.run(edit machine, 1, slowest, Watch { from, until: 32 }).stop

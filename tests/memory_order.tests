@@ -1,16 +1,10 @@
 // Loads and stores follow their numbers, and not their slots or when their operands arrive.
 
-import blockproc { Machine, Program, Stop, Timing, assemble }
-
-// Runs one block on memory that holds 1, 2, 3, 4, on a narrow processor and a wide one.
-fn outcome(source: Str) -> (Stop, Machine) {
-  var machine = Machine { memory: [1, 2, 3, 4] }
-  report = Program.new(assemble(source)).run(edit machine, 1, Timing { issue_width: each(1, 64) })
-  (report.stop, machine)
-}
+import blockproc { Machine }
+import ./setup { run_narrow_and_wide }
 
 test "a load waits for a slow store with a lower number" {
-  (stop, machine) = outcome("""
+  (report, machine) = run_narrow_and_wide("""
     block a writes r1 stores 0
       fetch: load32 @1 -> r1
       read r0 -> fetch.left save.left
@@ -20,11 +14,11 @@ test "a load waits for a slow store with a lower number" {
       halt
     """)
 
-  expect stop == :halted and machine.registers[1] == 0x04_09_02_01
+  expect report.stop == :halted and machine.registers[1] == 0x04_09_02_01
 }
 
 test "a slow load doesn't see a store with a higher number" {
-  (stop, machine) = outcome("""
+  (report, machine) = run_narrow_and_wide("""
     block a writes r1 stores 1
       read r0 -> save.left save.right
       save: store32 @1
@@ -34,11 +28,13 @@ test "a slow load doesn't see a store with a higher number" {
       halt
     """)
 
-  expect stop == :halted and machine.registers[1] == 0x03_02 and machine.memory == [0, 0, 0, 0]
+  expect report.stop == :halted
+    and machine.registers[1] == 0x03_02
+    and machine.memory == [0, 0, 0, 0]
 }
 
 test "where stores overlap, the highest number wins" {
-  (stop, machine) = outcome("""
+  (report, machine) = run_narrow_and_wide("""
     block a stores 4 31
       read r0 -> last.left last.right
       last: store16 @31 #1
@@ -48,11 +44,11 @@ test "where stores overlap, the highest number wins" {
       halt
     """)
 
-  expect stop == :halted and machine.memory == [255, 0, 0, 255]
+  expect report.stop == :halted and machine.memory == [255, 0, 0, 255]
 }
 
 test "a store that's partly outside memory stops the others too" {
-  (stop, machine) = outcome("""
+  (report, machine) = run_narrow_and_wide("""
     block a stores 0 1
       read r0 -> good.left good.right
       good: store8 @0
@@ -61,7 +57,7 @@ test "a store that's partly outside memory stops the others too" {
       halt
     """)
 
-  expect stop == :faulted(:bad_address(3, 3)) and machine.memory == [1, 2, 3, 4]
+  expect report.stop == :faulted(:bad_address(3, 3)) and machine.memory == [1, 2, 3, 4]
 }
 
 fn store_of_a_later_load(condition: Str) -> Text {
@@ -76,18 +72,18 @@ fn store_of_a_later_load(condition: Str) -> Text {
 }
 
 test "a store that needs a later load is stuck" {
-  expect outcome(store_of_a_later_load("if_true"))
-    == (:stuck(:unaccounted(0)), Machine { memory: [1, 2, 3, 4] })
+  (report, machine) = run_narrow_and_wide(store_of_a_later_load("if_true"))
+  expect report.stop == :stuck(:unaccounted(0)) and machine == Machine { memory: [1, 2, 3, 4] }
 }
 
 test "a store's empty token frees the loads that were waiting for it" {
-  (stop, machine) = outcome(store_of_a_later_load("if_false"))
-  expect stop == :halted and machine.registers[1] == 1 and machine.memory == [1, 2, 3, 4]
+  (report, machine) = run_narrow_and_wide(store_of_a_later_load("if_false"))
+  expect report.stop == :halted and machine.registers[1] == 1 and machine.memory == [1, 2, 3, 4]
 }
 
 // NOTES.md asks whether the store should be blamed instead.
 test "a load passes over a store that faulted, and the lowest slot is blamed" {
-  (stop, machine) = outcome("""
+  (report, machine) = run_narrow_and_wide("""
     block a writes r1 stores 0
       follow: load8 @2 -> r1
       fetch: load8 @1 #3 -> follow.left
@@ -97,6 +93,6 @@ test "a load passes over a store that faulted, and the lowest slot is blamed" {
       halt
     """)
 
-  expect stop == :faulted(:bad_address(0, 4))
+  expect report.stop == :faulted(:bad_address(0, 4))
   expect machine == Machine { memory: [1, 2, 3, 4] }
 }

@@ -1,17 +1,7 @@
-// Blocks that overlap, worked by hand. In these programs, `|` stands for a line break.
+// Blocks that overlap, worked by hand.
 
-import blockproc { Machine, Predictor, Program, Report, Timing, assemble }
-
-fn run(source: Str, edit machine: Machine, timing: Timing, max_blocks: Int = 1000) -> Report {
-  Program.new(assemble(source.replace("|", "\n"))).run(edit machine, max_blocks, timing)
-}
-
-fn machine_with(r1: Int = 0, r2: Int = 0, bytes: Size = 0) -> Machine {
-  var machine = Machine { memory: List.filled(bytes, u8(0)) }
-  machine.registers[1] = r1
-  machine.registers[2] = r2
-  machine
-}
+import blockproc { Predictor, Report, Timing }
+import ./setup { machine_with, run }
 
 pub fn counts(report: Report) -> List<Int> {
   [
@@ -71,9 +61,9 @@ const slow_jump = """
   """
 
 fn jump_slowly(timing: Timing, max_blocks: Int = 1000) -> List<Int> {
-  var machine = machine_with(bytes: 1)
-  report = run(slow_jump, edit machine, timing, max_blocks)
-  expect report.stop == :halted and machine == Machine { memory: [0], next_block: none }
+  var machine = machine_with(memory: [0])
+  report = run(slow_jump, edit machine, timing, max_blocks: max_blocks)
+  expect report.stop == :halted and machine == machine_with(memory: [0], next_block: none)
   counts(report)
 }
 
@@ -108,7 +98,7 @@ const maybe_overwritten = """
   """
 
 test "a read behind an empty token waits for the block before that" {
-  var machine = Machine {}
+  var machine = machine_with()
   report = run(maybe_overwritten, edit machine, Timing { in_flight: 4 })
   expect report.stop == :halted and machine.registers[1..4] == [42, 0, 84]
   expect counts(report) == [3, 19, 9, 8, 1, 0, 0]
@@ -129,16 +119,17 @@ const slow_store = """
 
 test "a load waits for an older block's store, whatever its address" {
   (address, memory): (Int, [u8; 2]) = each((0, [42, 0]), (1, [0, 42]))
-  var machine = machine_with(r1: address, bytes: 2)
+  var machine = machine_with(r1: address, memory: [0, 0])
   report = run(slow_store, edit machine, Timing { in_flight: 2 })
   expect report.stop == :halted and machine.memory == memory and machine.registers[2] == memory[0]
   expect counts(report) == [2, 18, 8, 8, 0, 0, 0]
 }
 
 test "nothing is counted behind a block that faults" {
-  var machine = machine_with(r1: 2, bytes: 2)
+  var machine = machine_with(r1: 2, memory: [0, 0])
   report = run(slow_store, edit machine, Timing { in_flight: 2 })
-  expect report.stop == :faulted(:bad_address(3, 2)) and machine == machine_with(r1: 2, bytes: 2)
+  expect report.stop == :faulted(:bad_address(3, 2))
+    and machine == machine_with(r1: 2, memory: [0, 0])
   expect counts(report) == [0, 15, 5, 5, 5, 0, 0]
 }
 
@@ -147,10 +138,10 @@ const slow_write = "block a writes r1 | constant #84 -> d.left | d: div #2 -> r1
 
 test "an older block still commits when a younger one faults first" {
   source = slow_write + "block b writes r2 | constant #1 -> d.left | d: div #0 -> r2 | halt"
-  var machine = Machine {}
+  var machine = machine_with()
   report = run(source, edit machine, Timing { in_flight: 2 })
   expect report.stop == :faulted(:division_by_zero(1))
-  expect machine == Machine { ..machine_with(r1: 42), next_block: 1 }
+  expect machine == machine_with(r1: 42, next_block: 1)
   expect counts(report) == [1, 15, 6, 6, 3, 0, 0]
 }
 
@@ -159,12 +150,12 @@ test "a read that's waiting for an older block is canceled without delay" {
     block b writes r2 | constant #0 -> r.predicate | r: read r1 if_true -> m.left
     m: move -> n.left | n: move -> r2 | halt
     """
-  var machine = Machine {}
+  var machine = machine_with()
   expect counts(run(source, edit machine, Timing { in_flight: 2 })) == [2, 16, 8, 5, 3, 0, 0]
 }
 
 test "a complete block doesn't start a read that was waiting" {
-  var machine = Machine {}
+  var machine = machine_with()
   report = run(slow_write + "block b | read r1 | halt", edit machine, Timing { in_flight: 2 })
   expect counts(report) == [2, 16, 5, 4, 1, 0, 0]
 }
@@ -173,7 +164,7 @@ test "a block isn't stuck until what it waits for in older blocks has come" {
   source = slow_write + """
     block b writes r2 | read r1 -> m.left | m: mul #2 -> c.left | c: add -> c.right r2 | halt
     """
-  var machine = Machine {}
+  var machine = machine_with()
   report = run(source, edit machine, Timing { in_flight: 2 })
   expect report.stop == :stuck(:unaccounted(2)) and counts(report) == [1, 18, 7, 6, 4, 0, 0]
 }
@@ -181,13 +172,13 @@ test "a block isn't stuck until what it waits for in older blocks has come" {
 test "nothing is guessed if the exit is known in the cycle that a fetch could begin" {
   // Block b's exit is known at cycle 3, just as block a's commit ends.
   source = "block a | jump b | block b | jump d | block c | halt | block d | halt"
-  var one = Machine {}, other = Machine {}
+  var one = machine_with(), other = machine_with()
   expect counts(run(source, edit one, Timing { in_flight: 2 })) == [3, 6, 3, 3, 0, 0, 0]
   expect counts(run(source, edit other, Timing { in_flight: 3 })) == [3, 6, 4, 3, 1, 1, 1]
 }
 
 test "a turn that needed no guess still goes into the history" {
-  var machine = Machine {}
+  var machine = machine_with()
   report =
     run(slow_write + "block b | jump b", edit machine, Timing { in_flight: 2 }, max_blocks: 4)
   expect counts(report) == [4, 19, 6, 6, 0, 0, 0]
@@ -201,7 +192,7 @@ test "`perfect` can take more cycles than `wait`" {
     constant #1 -> m.left | halt
     """
   (predictor, cycles): (Predictor, Int) = each((:wait, 19), (:perfect, 20), (:last, 20))
-  var machine = Machine {}
+  var machine = machine_with()
   report = run(source, edit machine, Timing { issue_width: 1, in_flight: 2, predictor })
   expect report.stop == :halted and machine.registers[1..3] == [0, 1] and report.cycles == cycles
 }

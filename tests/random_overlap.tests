@@ -1,6 +1,6 @@
 // The rules for overlapping blocks, tried on random programs.
 
-import blockproc { Block, Machine, Predictor, Program, Report, Timing }
+import blockproc { Block, Machine, Predictor, Program, Report, Timing, Watch }
 import random { Rng }
 import ./generator { random_block, random_machine, random_overlap }
 import ./model
@@ -23,9 +23,9 @@ pub fn Trial.new(seed: Int) -> Trial {
   }
 }
 
-pub fn Trial.run(self, timing: Timing) -> (Report, Machine) {
+pub fn Trial.run(self, timing: Timing, watch: Watch? = none) -> (Report, Machine) {
   var machine = @start
-  report = Program.new(@blocks).run(edit machine, max_blocks, timing)
+  report = Program.new(@blocks).run(edit machine, max_blocks, timing, watch)
   (report, machine)
 }
 

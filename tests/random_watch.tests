@@ -13,17 +13,11 @@ fn random_watch(seed: Int) -> Watch {
   Watch { from, until: from + rng.between(-2, 16) }
 }
 
-fn run_watched(trial: Trial, watch: Watch) -> (Report, Machine) {
-  var machine = trial.start
-  report = Program.new(trial.blocks).run(edit machine, max_blocks, trial.timing, watch)
-  (report, machine)
-}
-
 fn compare_with_model(seed: Int) -> (Report, Machine) {
   (trial, watch) = (Trial.new(seed), random_watch(seed))
   var machine = trial.start
   report = overlap_model.run(trial.blocks, edit machine, max_blocks, trial.timing, watch)
-  expect run_watched(trial, watch) == (report, machine)
+  expect trial.run(trial.timing, watch) == (report, machine)
   (report, machine)
 }
 
@@ -46,13 +40,13 @@ test "with one block in flight, it matches the model that has no overlap" (seed:
   watch = random_watch(seed)
   var machine = trial.start
   report = model.run(trial.blocks, edit machine, max_blocks, trial.timing, watch)
-  expect run_watched(trial, watch) == (report, machine)
+  expect trial.run(trial.timing, watch) == (report, machine)
 }
 
 test "a watch changes nothing but where a run stops, and why" (seed: Int, any_watch: Watch) {
   trial = Trial.new(seed)
   for watch in [any_watch, random_watch(seed)] {
-    (report, machine) = run_watched(trial, watch)
+    (report, machine) = trial.run(trial.timing, watch)
     if report.stop is :watched(_, _, _) {
       var expected = copy trial.start
       plain = Program.new(trial.blocks).run(edit expected, report.committed, trial.timing)

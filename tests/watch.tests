@@ -1,28 +1,10 @@
-// Runs with a watch, worked by hand. In these programs, `|` stands for a line break.
+// Runs with a watch, worked by hand.
 
-import blockproc { Machine, Predictor, Program, Report, Stop, Timing, Watch, assemble }
+import blockproc { Predictor, Report, Stop, Timing, Watch }
 import ./overlap { counts }
+import ./setup { machine_with, run }
 
 const everything = Watch { from: Int.min_value(), until: Int.max_value() }
-
-fn run(
-  source: Str,
-  edit machine: Machine,
-  watch: Watch?,
-  timing: Timing = Timing {},
-  max_blocks: Int = 1000,
-) -> Report {
-  Program.new(assemble(source.replace("|", "\n"))).run(edit machine, max_blocks, timing, watch)
-}
-
-// Its memory is 8 bytes, which are 0 after the given ones.
-fn machine_with(bytes: [u8] = [], r1: Int = 0, r2: Int = 0, next_block: Size? = 0) -> Machine {
-  var machine = Machine { memory: bytes, next_block }
-  machine.memory.grow_to(8, 0)
-  machine.registers[1] = r1
-  machine.registers[2] = r2
-  machine
-}
 
 const fill = """
   block a writes r1 stores 0 | read r1 -> s.left n.left | constant #7 -> s.right | s: store8
@@ -34,49 +16,53 @@ const second_byte = Watch { from: 1, until: 2 }
 
 test "a run stops once the block has committed, and another carries on" {
   var machine = machine_with()
-  first = run(fill, edit machine, second_byte)
+  first = run(fill, edit machine, watch: second_byte)
   expect "{first.stop}" == "watched: instruction 2 of block 0 wrote address 1"
-  expect machine == machine_with([7, 7], r1: 2) and counts(first) == [2, 12, 14, 12, 2, 0, 0]
+  expect machine == machine_with(r1: 2, memory: [7, 7, 0, 0, 0, 0, 0, 0])
+    and counts(first) == [2, 12, 14, 12, 2, 0, 0]
 
-  second = run(fill, edit machine, second_byte)
+  second = run(fill, edit machine, watch: second_byte)
   expect second.stop == :halted and counts(second) == counts(first)
-  expect machine == machine_with([7, 7, 7, 7], r1: 4, next_block: none)
+  expect machine == machine_with(r1: 4, memory: [7, 7, 7, 7, 0, 0, 0, 0], next_block: none)
 }
 
 test "nothing is guessed, fetched or counted behind the block" {
   var machine = machine_with()
-  report = run(fill, edit machine, second_byte, Timing { in_flight: 4 })
-  expect report.stop == :watched(0, 2, 1) and machine == machine_with([7, 7], r1: 2)
+  report = run(fill, edit machine, Timing { in_flight: 4 }, second_byte)
+  expect report.stop == :watched(0, 2, 1)
+    and machine == machine_with(r1: 2, memory: [7, 7, 0, 0, 0, 0, 0, 0])
   expect counts(report) == [2, 11, 14, 12, 2, 1, 0]
 }
 
 test "storing the value that's already there counts" {
-  var machine = machine_with([7, 7])
-  report = run(fill, edit machine, second_byte)
-  expect report.stop == :watched(0, 2, 1) and machine == machine_with([7, 7], r1: 2)
+  var machine = machine_with(memory: [7, 7, 0, 0, 0, 0, 0, 0])
+  report = run(fill, edit machine, watch: second_byte)
+  expect report.stop == :watched(0, 2, 1)
+    and machine == machine_with(r1: 2, memory: [7, 7, 0, 0, 0, 0, 0, 0])
   expect counts(report) == [2, 12, 14, 12, 2, 0, 0]
 }
 
 test "the watch is the reason in a block that also reaches max_blocks" {
   var machine = machine_with()
-  report = run(fill, edit machine, second_byte, max_blocks: 2)
-  expect report.stop == :watched(0, 2, 1) and machine == machine_with([7, 7], r1: 2)
+  report = run(fill, edit machine, watch: second_byte, max_blocks: 2)
+  expect report.stop == :watched(0, 2, 1)
+    and machine == machine_with(r1: 2, memory: [7, 7, 0, 0, 0, 0, 0, 0])
   expect counts(report) == [2, 12, 14, 12, 2, 0, 0]
 
   machine = machine_with()
-  expect run(fill, edit machine, second_byte, max_blocks: 1).stop == :block_limit
-  expect machine == machine_with([7], r1: 1)
+  expect run(fill, edit machine, watch: second_byte, max_blocks: 1).stop == :block_limit
+  expect machine == machine_with(r1: 1, memory: [7, 0, 0, 0, 0, 0, 0, 0])
 }
 
 test "the watch is the reason in a block that also halts" {
   watch = Watch { from: 3, until: 4 }
-  filled = machine_with([7, 7, 7, 7], r1: 4, next_block: none)
+  filled = machine_with(r1: 4, memory: [7, 7, 7, 7, 0, 0, 0, 0], next_block: none)
   var machine = machine_with()
-  report = run(fill, edit machine, watch)
+  report = run(fill, edit machine, watch: watch)
   expect report.stop == :watched(0, 2, 3) and machine == filled
   expect counts(report) == [4, 24, 28, 24, 4, 0, 0]
 
-  expect run(fill, edit machine, watch) == Report { stop: :halted }
+  expect run(fill, edit machine, watch: watch) == Report { stop: :halted }
   expect machine == filled
 }
 
@@ -87,8 +73,8 @@ fn watch_wide_store(from: Int, until: Int) -> Stop {
     block b stores 0 | constant #2 -> s.left | constant #258 -> s.right | s: store32 | halt
     """
   var machine = machine_with()
-  report = run(source, edit machine, Watch { from, until })
-  expect machine == machine_with([0, 0, 2, 1], next_block: none)
+  report = run(source, edit machine, watch: Watch { from, until })
+  expect machine == machine_with(memory: [0, 0, 2, 1, 0, 0, 0, 0], next_block: none)
   expect counts(report) == [2, 7, 5, 5, 0, 0, 0]
   report.stop
 }
@@ -113,8 +99,8 @@ fn watch_two_stores(from: Int, until: Int) -> Stop {
     constant #6 -> d.left | d: div #2 -> y.left y.right | y: store8 @0 | halt
     """
   var machine = machine_with()
-  report = run(source, edit machine, Watch { from, until })
-  expect machine == machine_with([0, 1, 0, 3], next_block: none)
+  report = run(source, edit machine, watch: Watch { from, until })
+  expect machine == machine_with(memory: [0, 1, 0, 3, 0, 0, 0, 0], next_block: none)
   expect counts(report) == [1, 16, 6, 6, 0, 0, 0]
   report.stop
 }
@@ -130,7 +116,7 @@ test "a store counts even if a later one in its block puts the byte back" {
     constant #0 -> y.right | y: store8 @1 | halt
     """
   var machine = machine_with()
-  expect run(source, edit machine, second_byte).stop == :watched(0, 2, 1)
+  expect run(source, edit machine, watch: second_byte).stop == :watched(0, 2, 1)
   expect machine == machine_with(next_block: none)
 }
 
@@ -141,16 +127,16 @@ const maybe_store = """
 
 test "a canceled store and a load don't count" {
   var machine = machine_with()
-  report = run(maybe_store, edit machine, Watch { from: 0, until: 1 })
+  report = run(maybe_store, edit machine, watch: Watch { from: 0, until: 1 })
   expect report.stop == :halted and machine == machine_with(next_block: none)
   expect counts(report) == [1, 6, 6, 5, 2, 0, 0]
 }
 
 test "a store whose condition holds counts" {
   var machine = machine_with(r1: 1)
-  report = run(maybe_store, edit machine, Watch { from: 0, until: 1 })
+  report = run(maybe_store, edit machine, watch: Watch { from: 0, until: 1 })
   expect report.stop == :watched(0, 3, 0) and counts(report) == [1, 6, 6, 6, 0, 0, 0]
-  expect machine == machine_with([9], r1: 1, r2: 9, next_block: none)
+  expect machine == machine_with(r1: 1, r2: 9, memory: [9, 0, 0, 0, 0, 0, 0, 0], next_block: none)
 }
 
 test "a discarded store doesn't count" {
@@ -160,7 +146,7 @@ test "a discarded store doesn't count" {
     block c | halt
     """
   var machine = machine_with()
-  report = run(source, edit machine, Watch { from: 0, until: 8 }, Timing { in_flight: 2 })
+  report = run(source, edit machine, Timing { in_flight: 2 }, Watch { from: 0, until: 8 })
   expect report.stop == :halted and machine == machine_with(next_block: none)
   expect counts(report) == [2, 18, 7, 4, 3, 1, 3]
 }
@@ -169,8 +155,8 @@ test "a discarded store doesn't count" {
 fn store_and_fail(rest: Str) -> Stop {
   source = "block a stores 0 | constant #1 -> s.left s.right | s: store8 | {rest}"
   var machine = machine_with(), unwatched = machine_with()
-  report = run(source, edit machine, everything)
-  expect machine == machine_with() and report == run(source, edit unwatched, none)
+  report = run(source, edit machine, watch: everything)
+  expect machine == machine_with() and report == run(source, edit unwatched)
   report.stop
 }
 
@@ -185,7 +171,7 @@ test "a block that faults or gets stuck writes nothing, so its failure is the re
 test "a store that's partly outside memory faults, though its first byte is watched" {
   source = "block a stores 0 | constant #7 -> s.left s.right | s: store16 | halt"
   var machine = machine_with()
-  expect run(source, edit machine, everything).stop == :faulted(:bad_address(1, 7))
+  expect run(source, edit machine, watch: everything).stop == :faulted(:bad_address(1, 7))
   expect machine == machine_with()
 }
 
@@ -196,7 +182,8 @@ test "an older block's slow store is named, though a younger block's could execu
     """
   var machine = machine_with()
   timing = Timing { in_flight: 8, predictor: each(Predictor.all) }
-  report = run(source, edit machine, everything, timing)
-  expect report.stop == :watched(0, 2, 3) and machine == machine_with([0, 0, 0, 3], next_block: 1)
+  report = run(source, edit machine, timing, everything)
+  expect report.stop == :watched(0, 2, 3)
+    and machine == machine_with(memory: [0, 0, 0, 3, 0, 0, 0, 0], next_block: 1)
   expect counts(report) == [1, 16, 4, 4, 0, 0, 0]
 }
