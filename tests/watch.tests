@@ -1,7 +1,6 @@
 // Runs with a watch, worked by hand.
 
 import blockproc { Predictor, Report, Stop, Timing, Watch }
-import ./overlap { counts }
 import ./setup { machine_with, run }
 
 const everything = Watch { from: Int.min_value(), until: Int.max_value() }
@@ -14,40 +13,46 @@ const fill = """
 
 const second_byte = Watch { from: 1, until: 2 }
 
+const second_byte_filled = Report {
+  stop: :watched(0, 2, 1),
+  committed: 2,
+  cycles: 12,
+  fetched: 14,
+  executed: 12,
+  wasted: 2,
+}
+
 test "a run stops once the block has committed, and another carries on" {
   var machine = machine_with()
   first = run(fill, edit machine, watch: second_byte)
   expect "{first.stop}" == "watched: instruction 2 of block 0 wrote address 1"
+  expect first == second_byte_filled
   expect machine == machine_with(r1: 2, memory: [7, 7, 0, 0, 0, 0, 0, 0])
-    and counts(first) == [2, 12, 14, 12, 2, 0, 0]
 
   second = run(fill, edit machine, watch: second_byte)
-  expect second.stop == :halted and counts(second) == counts(first)
+  expect second == Report { ..first, stop: :halted }
   expect machine == machine_with(r1: 4, memory: [7, 7, 7, 7, 0, 0, 0, 0], next_block: none)
 }
 
 test "nothing is guessed, fetched or counted behind the block" {
   var machine = machine_with()
   report = run(fill, edit machine, Timing { in_flight: 4 }, second_byte)
-  expect report.stop == :watched(0, 2, 1)
-    and machine == machine_with(r1: 2, memory: [7, 7, 0, 0, 0, 0, 0, 0])
-  expect counts(report) == [2, 11, 14, 12, 2, 1, 0]
+  expect machine == machine_with(r1: 2, memory: [7, 7, 0, 0, 0, 0, 0, 0])
+  expect report == Report { ..second_byte_filled, cycles: 11, mispredicted: 1 }
 }
 
 test "storing the value that's already there counts" {
   var machine = machine_with(memory: [7, 7, 0, 0, 0, 0, 0, 0])
   report = run(fill, edit machine, watch: second_byte)
-  expect report.stop == :watched(0, 2, 1)
-    and machine == machine_with(r1: 2, memory: [7, 7, 0, 0, 0, 0, 0, 0])
-  expect counts(report) == [2, 12, 14, 12, 2, 0, 0]
+  expect machine == machine_with(r1: 2, memory: [7, 7, 0, 0, 0, 0, 0, 0])
+  expect report == second_byte_filled
 }
 
 test "the watch is the reason in a block that also reaches max_blocks" {
   var machine = machine_with()
   report = run(fill, edit machine, watch: second_byte, max_blocks: 2)
-  expect report.stop == :watched(0, 2, 1)
-    and machine == machine_with(r1: 2, memory: [7, 7, 0, 0, 0, 0, 0, 0])
-  expect counts(report) == [2, 12, 14, 12, 2, 0, 0]
+  expect machine == machine_with(r1: 2, memory: [7, 7, 0, 0, 0, 0, 0, 0])
+  expect report == second_byte_filled
 
   machine = machine_with()
   expect run(fill, edit machine, watch: second_byte, max_blocks: 1).stop == :block_limit
@@ -59,8 +64,15 @@ test "the watch is the reason in a block that also halts" {
   filled = machine_with(r1: 4, memory: [7, 7, 7, 7, 0, 0, 0, 0], next_block: none)
   var machine = machine_with()
   report = run(fill, edit machine, watch: watch)
-  expect report.stop == :watched(0, 2, 3) and machine == filled
-  expect counts(report) == [4, 24, 28, 24, 4, 0, 0]
+  expect machine == filled
+  expect report == Report {
+    stop: :watched(0, 2, 3),
+    committed: 4,
+    cycles: 24,
+    fetched: 28,
+    executed: 24,
+    wasted: 4,
+  }
 
   expect run(fill, edit machine, watch: watch) == Report { stop: :halted }
   expect machine == filled
@@ -75,7 +87,7 @@ fn watch_wide_store(from: Int, until: Int) -> Stop {
   var machine = machine_with()
   report = run(source, edit machine, watch: Watch { from, until })
   expect machine == machine_with(memory: [0, 0, 2, 1, 0, 0, 0, 0], next_block: none)
-  expect counts(report) == [2, 7, 5, 5, 0, 0, 0]
+  expect report == Report { stop: report.stop, committed: 2, cycles: 7, fetched: 5, executed: 5 }
   report.stop
 }
 
@@ -101,7 +113,7 @@ fn watch_two_stores(from: Int, until: Int) -> Stop {
   var machine = machine_with()
   report = run(source, edit machine, watch: Watch { from, until })
   expect machine == machine_with(memory: [0, 1, 0, 3, 0, 0, 0, 0], next_block: none)
-  expect counts(report) == [1, 16, 6, 6, 0, 0, 0]
+  expect report == Report { stop: report.stop, committed: 1, cycles: 16, fetched: 6, executed: 6 }
   report.stop
 }
 
@@ -128,14 +140,16 @@ const maybe_store = """
 test "a canceled store and a load don't count" {
   var machine = machine_with()
   report = run(maybe_store, edit machine, watch: Watch { from: 0, until: 1 })
-  expect report.stop == :halted and machine == machine_with(next_block: none)
-  expect counts(report) == [1, 6, 6, 5, 2, 0, 0]
+  expect machine == machine_with(next_block: none)
+  expect report
+    == Report { stop: :halted, committed: 1, cycles: 6, fetched: 6, executed: 5, wasted: 2 }
 }
 
 test "a store whose condition holds counts" {
   var machine = machine_with(r1: 1)
   report = run(maybe_store, edit machine, watch: Watch { from: 0, until: 1 })
-  expect report.stop == :watched(0, 3, 0) and counts(report) == [1, 6, 6, 6, 0, 0, 0]
+  expect report
+    == Report { stop: :watched(0, 3, 0), committed: 1, cycles: 6, fetched: 6, executed: 6 }
   expect machine == machine_with(r1: 1, r2: 9, memory: [9, 0, 0, 0, 0, 0, 0, 0], next_block: none)
 }
 
@@ -147,8 +161,17 @@ test "a discarded store doesn't count" {
     """
   var machine = machine_with()
   report = run(source, edit machine, Timing { in_flight: 2 }, Watch { from: 0, until: 8 })
-  expect report.stop == :halted and machine == machine_with(next_block: none)
-  expect counts(report) == [2, 18, 7, 4, 3, 1, 3]
+  expect machine == machine_with(next_block: none)
+  expect report == Report {
+    stop: :halted,
+    committed: 2,
+    cycles: 18,
+    fetched: 7,
+    executed: 4,
+    wasted: 3,
+    mispredicted: 1,
+    discarded: 3,
+  }
 }
 
 // Runs a block whose store to a watched byte executes, and whose `rest` keeps it from committing.
@@ -183,7 +206,7 @@ test "an older block's slow store is named, though a younger block's could execu
   var machine = machine_with()
   timing = Timing { in_flight: 8, predictor: each(Predictor.all) }
   report = run(source, edit machine, timing, everything)
-  expect report.stop == :watched(0, 2, 3)
-    and machine == machine_with(memory: [0, 0, 0, 3, 0, 0, 0, 0], next_block: 1)
-  expect counts(report) == [1, 16, 4, 4, 0, 0, 0]
+  expect machine == machine_with(memory: [0, 0, 0, 3, 0, 0, 0, 0], next_block: 1)
+  expect report
+    == Report { stop: :watched(0, 2, 3), committed: 1, cycles: 16, fetched: 4, executed: 4 }
 }
