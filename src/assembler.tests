@@ -46,6 +46,7 @@ test complaint {
   "block a r1"                               => "line 1: `r1` doesn't belong here"
   "block a writes r32"                       => "line 1: `r32` isn't a register from r0 to r31"
   "block a stores 32"                        => "line 1: `32` isn't a number that fits here"
+  "block a stores @"                         => "line 1: `@` isn't a number that fits here"
   "block a\nx:"                              => "line 2: `x:` needs an instruction after it"
   "block a\nstop"                            => "line 2: `stop` isn't an opcode"
   "block a\nx: halt\nx: halt"                => "line 3: `x` is given twice"
@@ -71,6 +72,7 @@ test "a label needs a name" {
   expect complaint("block a\n: halt") == "line 2: `:` doesn't belong here"
   expect complaint("block a\n: halt\n: halt") == "line 2: `:` doesn't belong here"
   expect complaint("block a\nconstant #1 -> .left\n: move") == "line 3: `:` doesn't belong here"
+  expect complaint("block a\n: halt\nblock b\n: halt") == "line 2: `:` doesn't belong here"
   expect complaint("block a\n:") == "line 2: `:` needs an instruction after it"
   expect complaint("block a\n:\n:") == "line 2: `:` needs an instruction after it"
 }
@@ -78,7 +80,15 @@ test "a label needs a name" {
 test "a label with no name hides no other mistake" {
   expect complaint("block a\n: stop") == "line 2: `stop` isn't an opcode"
   expect complaint("block a\n: halt\nblock b\nstop") == "line 4: `stop` isn't an opcode"
+  expect complaint("block a\n: halt\nx: halt\nx: halt") == "line 4: `x` is given twice"
+  expect complaint("block a\n: halt\nadd -> .up")
+    == "line 3: `.up` doesn't end in .left, .right or .predicate"
   expect complaint("block a\nadd -> .left\n:") == "line 3: `:` needs an instruction after it"
+}
+
+test "a name that's given twice is reported before a mistake in an earlier instruction" {
+  expect complaint("block a\nstop\nblock a") == "line 3: `a` is given twice"
+  expect complaint("block a\nstop\nx: halt\nx: halt") == "line 4: `x` is given twice"
 }
 
 test "a label may contain `.` or `:`" {
@@ -112,4 +122,9 @@ test "a block can't have a name that a jump would take for something else" {
 
 test "an output that's declared twice is declared once" {
   expect assemble("block a writes r1 r1 stores 2 2") == assemble("block a writes r1 stores 2")
+}
+
+test "a header's lists may come in any order, more than once, or empty" {
+  expect assemble("block a stores 2 writes r1 stores 0 writes")
+    == assemble("block a writes r1 stores 0 2")
 }

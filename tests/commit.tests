@@ -1,6 +1,6 @@
 // When a block commits, and what it changes, as the package's users see it.
 
-import blockproc { Invalid, Machine, Report, Stop, Timing }
+import blockproc { Invalid, Machine, Report, Stop, Timing, Watch }
 import ./setup { machine_with, program_of, run }
 
 // None of these is 0, so that a store of 0 would show.
@@ -43,6 +43,15 @@ test "a run stops at its limit, and the next carries on" {
 test "a run can't start outside the program" {
   var machine = Machine { next_block: 1 }
   expect run(each(countdown, ""), edit machine, max_blocks: 1) == Report { stop: :bad_start }
+}
+
+test "a bad start is reported even if no block may run" {
+  (next_block, stop): (Size, Stop) = each((1, :bad_start), (0, :block_limit))
+  var machine = machine_with(next_block: next_block)
+  watch = Watch { from: 0, until: 8 }
+  expect run("block a | halt", edit machine, watch: watch, max_blocks: each(0, -1))
+    == Report { stop }
+  expect machine == machine_with(next_block: next_block)
 }
 
 test "a program with a flawed block is refused" {
@@ -88,6 +97,18 @@ test "a fault that no output depends on is only waste" {
   machine = machine_with(r1: 0, memory: memory)
   expect program.run(edit machine, 1) is Report { stop: :halted, executed: 6, wasted: 3, .. }
   expect machine.registers[2] == -1
+}
+
+test "two empty tokens share the credit for canceling only if they tie" {
+  source = """
+    block a writes r1 | read r2 -> x.predicate | read r2 -> y.predicate
+    x: constant #1 if_true -> s.left | y: constant #2 if_true -> s.right | s: add -> r1 | halt
+    """
+  (issue_width, wasted) = each((4, 3), (1, 4))
+  var machine = machine_with(r1: 9)
+  expect run(source, edit machine, Timing { issue_width })
+    == Report { stop: :halted, committed: 1, cycles: 5, fetched: 6, executed: 3, wasted }
+  expect machine == machine_with(r1: 9, next_block: none)
 }
 
 // Runs a block that starts with the given lines. The block also writes a register and stores a

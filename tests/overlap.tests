@@ -129,6 +129,20 @@ test "a read behind a value waits for nothing older" {
   expect report == Report { stop: :halted, committed: 3, cycles: 17, fetched: 9, executed: 9 }
 }
 
+test "reads of the lowest and the highest register wait as any other does" {
+  (register, r1, cycles) = each((0, 12, 17), (31, 84, 19))
+  source = """
+    block a writes r0 r31 | constant #84 -> d.left | d: div #2 -> r0 r31 | jump b
+    block b writes r0 r31 | read r2 -> k.predicate | k: constant #5 if_true -> r31
+    constant #6 -> r0 | jump c
+    block c writes r1 | read r{register} -> m.left | m: mul #2 -> r1 | halt
+    """
+  var machine = machine_with()
+  expect run(source, edit machine, Timing { in_flight: 4 })
+    == Report { stop: :halted, committed: 3, cycles, fetched: 10, executed: 9, wasted: 1 }
+  expect machine.registers[..2] == [6, r1] and machine.registers[31] == 42
+}
+
 const slow_store = """
   block a stores 0 | constant #84 -> d.left | d: div #2 -> s.right | read r1 -> s.left
   s: store8 | jump b
@@ -231,6 +245,14 @@ test "a turn that needed no guess still goes into the history" {
   report =
     run(slow_write + "block b | jump b", edit machine, Timing { in_flight: 2 }, max_blocks: 4)
   expect report == Report { stop: :block_limit, committed: 4, cycles: 19, fetched: 6, executed: 6 }
+}
+
+test "commits may take no time" {
+  source = "block a | jump b | block b | jump c | block c | halt"
+  (in_flight, cycles) = each((1, 6), (2, 4), (4, 4))
+  var machine = machine_with()
+  expect run(source, edit machine, Timing { commit: 0, in_flight })
+    == Report { stop: :halted, committed: 3, cycles, fetched: 3, executed: 3 }
 }
 
 // README.md works through this under "Comparing timings".

@@ -174,6 +174,29 @@ test "a discarded store doesn't count" {
   }
 }
 
+test "a store that was discarded counts once it really runs" {
+  source = """
+    block a | constant #2 -> d.left | d: div #1 -> j.left | j: jump
+    block b | halt
+    block c stores 0 | constant #1 -> s.left s.right | s: store8 | jump a
+    """
+  (in_flight, fetched, discarded) = each((4, 10, 4), (2, 7, 1))
+  var machine = machine_with()
+  report = run(source, edit machine, Timing { in_flight }, Watch { from: 0, until: 8 })
+  expect "{report.stop}" == "watched: instruction 1 of block 2 wrote address 1"
+  expect machine == machine_with(memory: [0, 1, 0, 0, 0, 0, 0, 0], next_block: 0)
+  expect report == Report {
+    stop: :watched(2, 1, 1),
+    committed: 2,
+    cycles: 19,
+    fetched,
+    executed: 6,
+    wasted: discarded,
+    mispredicted: 1,
+    discarded,
+  }
+}
+
 // Runs a block whose store to a watched byte executes, and whose `rest` keeps it from committing.
 fn store_and_fail(rest: Str) -> Stop {
   source = "block a stores 0 | constant #1 -> s.left s.right | s: store8 | {rest}"
