@@ -48,5 +48,44 @@ pub fn stops_at_watch(image: [u8], edit machine: Machine, watch: blockproc.Watch
 
   Program.load(image).run(edit machine, 10, watch: watch).stop is :watched(_, _, _)
 }
+
+// These are the promises of `run` that can be put without the package's own spec functions.
+pub fn runs_as_promised(
+  program: Program,
+  edit machine: Machine,
+  max_blocks: Int,
+  timing: Timing,
+  watch: blockproc.Watch?,
+) -> blockproc.Report {
+  claim never panics
+  claim terminates
+  claim 0 <= result.committed <= max(max_blocks, 0)
+  claim if result.stop is :faulted(_) | :stuck(_) { result.committed < max_blocks }
+  claim if result.committed == 0 { identical(machine, old machine) }
+  claim if result.stop is :watched(_, _, address) {
+    result.committed > 0 and watch is some(range) and range.from <= address < range.until
+  } else {
+    (result.stop == :halted) == (machine.next_block is none)
+  }
+
+  claim if result.stop is not :watched(_, _, _) and watch is some(range) {
+    every address in range.from..range.until {
+      machine.memory.get(address) == (old machine).memory.get(address)
+    }
+  }
+
+  claim 0 <= result.executed <= result.fetched and 0 <= result.wasted <= result.fetched
+  claim 0 <= result.discarded <= min(result.wasted, result.fetched - result.executed)
+  claim 0 <= result.mispredicted <= result.committed
+  claim if result.stop is :halted | :block_limit | :watched(_, _, _) {
+    result.mispredicted < max(result.committed, 1)
+  }
+
+  claim if timing.in_flight == 1 or timing.predictor != :last {
+    result.mispredicted == 0 and result.discarded == 0
+  }
+
+  program.run(edit machine, max_blocks, timing, watch)
+}
 END
 stet prove
