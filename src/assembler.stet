@@ -58,16 +58,14 @@ pub fn assemble(source: Str) -> List<Block> fails SyntaxError {
   }
 
   // With `map`, the proof couldn't use what `parse_block` claims of its failures.
-  var blocks = List<Block>()
-  for section in sections { blocks.push(parse_block(section, block_numbers)) }
-
-  // A label needs a name. This comes last, so that any other mistake is reported first.
+  var blocks = List<Block>(), deferred: SyntaxError? = none
   for section in sections {
-    for line in section.body {
-      if line.words[0] == ":" { fail line.error(":", :unexpected) }
-    }
+    invariant if deferred is some(error) { quotes_its_line(error, source.lines()) }
+
+    blocks.push(parse_block(section, block_numbers, edit deferred))
   }
 
+  if deferred is some(error) { fail error }
   blocks
 }
 
@@ -97,10 +95,14 @@ fn split_sections(source: Str) -> List<Section> {
   sections
 }
 
-fn parse_block(section: Section, block_numbers: Map<Text, Int>) -> Block {
-  claim if fails error {
-    section.header.is_quoted_by(error) or any line in section.body { line.is_quoted_by(error) }
-  }
+// `deferred` keeps the first of the mistakes that are reported only if the text has no other.
+fn parse_block(
+  section: Section,
+  block_numbers: Map<Text, Int>,
+  edit deferred: SyntaxError?,
+) -> Block {
+  claim if fails error { section.is_quoted_by(error) }
+  claim deferred == old deferred or (deferred is some(error) and section.is_quoted_by(error))
 
   (writes, stores) = section.header.declarations()
   if section.body.get(slot_count) is some(line) { fail line.error(line.words[0], :block_too_long) }
@@ -108,9 +110,13 @@ fn parse_block(section: Section, block_numbers: Map<Text, Int>) -> Block {
   var labels = Map<Text, Slot>()
   for slot, line in section.body {
     label = line.label() else continue
+    if label.is_empty() {
+      // A label needs a name. It's recorded all the same, so that `.left` isn't blamed for that.
+      if deferred is none { deferred = line.error(line.words[0], :unexpected) }
+    } else if labels.has(label) {
+      fail line.error(label, :repeated)
+    }
 
-    // `assemble` refuses a label with no name, however many there are.
-    if label != "" and labels.has(label) { fail line.error(label, :repeated) }
     labels[label] = slot
   }
 
@@ -133,7 +139,7 @@ fn Line.declarations(self) -> (u32, u32) {
 
     match heading {
       "writes" => writes |= u32(1) << @register(word)
-      "stores" => stores |= u32(1) << @order(word, word)
+      "stores" => stores |= u32(1) << (parse_order(word) else fail @error(word, :bad_number))
       else => fail @error(word, :unexpected)
     }
   }
@@ -175,7 +181,7 @@ fn Line.fields(self, opcode: Opcode, words: [Text], block_numbers: Map<Text, Int
       instruction.condition = condition
     } else if role is :order(digits) {
       if has_order { fail @error(word, :unexpected) }
-      instruction.order = @order(word, digits)
+      instruction.order = parse_order(digits) else fail @error_in(word, digits, :bad_number)
       has_order = true
     } else {
       if instruction.immediate is not none { fail @error(word, :unexpected) }
@@ -221,10 +227,7 @@ fn parse_register(word: Str) -> Register? {
   Register.of(try digits.parse_digits(10))
 }
 
-fn Line.order(self, word: Str, digits: Str) -> Order {
-  number = digits.parse_digits(10) else fail @error_in(word, digits, :bad_number)
-  Order.of(number) else fail @error_in(word, digits, :bad_number)
-}
+fn parse_order(digits: Str) -> Order? { Order.of(try digits.parse_digits(10)) }
 
 fn Line.error(self, word: Str, mistake: Mistake) -> SyntaxError {
   SyntaxError { line: @number, word, mistake }
@@ -246,6 +249,10 @@ spec fn words_of(text: Str) -> List<List<u8>> { text.bytes.cut(';').0.word_list(
 
 spec fn is_quote_from(word: [u8], quote: [u8]) -> Bool {
   quote.size > 0 and (word.starts_with(quote) or word.ends_with(quote))
+}
+
+spec fn Section.is_quoted_by(self, error: SyntaxError) -> Bool {
+  @header.is_quoted_by(error) or any line in @body { line.is_quoted_by(error) }
 }
 
 spec fn Line.is_quoted_by(self, error: SyntaxError) -> Bool {
