@@ -5,8 +5,8 @@ import ./timing { Cycle, PerCycle }
 
 pub type Calendar {
   pub readonly width: PerCycle,
-  // The width that's left, in just those cycles that have a booking, since latencies can be long.
-  left: Map<Int, Room> = Map(),
+  // This has just those cycles that have a booking, since latencies can be long.
+  spare_width: Map<Int, Room> = Map(),
   // Earlier cycles are forgotten, and so can't be booked.
   begin: Cycle = 0,
   // Nothing is booked in this cycle or any later one.
@@ -19,7 +19,7 @@ pub type Calendar {
   claim every cycle: Cycle {
     cycle < @begin or started_in(@bookings, cycle) + @room(cycle) == @width
   }
-  claim every cycle: Cycle { cycle < @end or not @left.has(cycle) }
+  claim every cycle: Cycle { cycle < @end or not @spare_width.has(cycle) }
   claim @begin <= @end
 
 data Booking { cycle: Cycle, count: Room }
@@ -30,7 +30,13 @@ pub fn Calendar.new(width: PerCycle) -> Calendar { Calendar { width } }
 
 // How many more instructions may start in a cycle.
 pub inline fn Calendar.room(self, cycle: Cycle) -> Room {
-  if cycle >= @end { @width } else if cycle < @begin { 0 } else { @left.get(cycle) else @width }
+  if cycle >= @end {
+    @width
+  } else if cycle < @begin {
+    0
+  } else {
+    @spare_width.get(cycle) else @width
+  }
 }
 
 pub fn Calendar.first_with_room(self, from: Cycle) -> Cycle {
@@ -48,7 +54,7 @@ internal fn Calendar.book(edit self, cycle: Cycle, count: Room) {
   claim @end <= max(old @end, cycle + 1)
 
   if count == 0 { return }
-  @left[cycle] = @room(cycle) - count
+  @spare_width[cycle] = @room(cycle) - count
   @end = max(@end, cycle + 1)
   @bookings = proof_only(@bookings + [Booking { cycle, count }])
 }
@@ -57,7 +63,7 @@ internal fn Calendar.book(edit self, cycle: Cycle, count: Room) {
 pub fn Calendar.forget_before(edit self, cycle: Cycle) {
   @begin = max(@begin, cycle)
   @end = max(@end, cycle)
-  @left.retain((booked, _) => booked >= cycle)
+  @spare_width.retain((booked, _) => booked >= cycle)
 }
 
 spec fn started_in(bookings: [Booking], cycle: Int) -> Int {

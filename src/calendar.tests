@@ -19,5 +19,5 @@ test "only earlier cycles are forgotten" {
   var calendar = Calendar.new(2)
   for cycle in 0..4 { calendar.book(cycle, 1) }
   calendar.forget_before(2)
-  expect calendar.rooms() == [0, 0, 1, 1, 2] and calendar.left.size == 2
+  expect calendar.rooms() == [0, 0, 1, 1, 2] and calendar.spare_width.size == 2
 }

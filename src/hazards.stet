@@ -30,7 +30,7 @@ pub fn Hazards.new(timing: Timing) -> Hazards {
 }
 
 // The first cycle in which an instruction has all that it needs from older blocks.
-internal inline fn Hazards.release(self, block: WiredBlock, slot: Slot) -> Cycle {
+internal inline fn Hazards.earliest_start(self, block: WiredBlock, slot: Slot) -> Cycle {
   proved require slot < block.nodes.size
   claim result <= @clear_from
 
@@ -43,30 +43,32 @@ internal inline fn Hazards.release(self, block: WiredBlock, slot: Slot) -> Cycle
 }
 
 // Returns those of the `ready` instructions that aren't waiting for an older block's token.
-internal fn Hazards.released(self, block: WiredBlock, ready: Mask, cycle: Cycle) -> Mask {
+internal fn Hazards.able_to_start(self, block: WiredBlock, ready: Mask, cycle: Cycle) -> Mask {
   proved require is_below(ready, block.nodes.size)
   claim every slot in 0..slot_count {
-    has_bit(result, slot) == (has_bit(ready, slot) and @release(block, slot) <= cycle)
+    has_bit(result, slot) == (has_bit(ready, slot) and @earliest_start(block, slot) <= cycle)
   }
 
-  var released: Mask = 0, rest = ready
+  var able: Mask = 0, rest = ready
   while rest != 0 {
     invariant rest & ~ready == 0
     invariant every other in 0..slot_count {
-      has_bit(released, other)
-        == (has_bit(ready, other) and not has_bit(rest, other) and @release(block, other) <= cycle)
+      has_bit(able, other)
+        == (has_bit(ready, other)
+          and not has_bit(rest, other)
+          and @earliest_start(block, other) <= cycle)
     }
 
     slot = pop_first(edit rest)
-    if @release(block, slot) <= cycle { released |= bit(slot) }
+    if @earliest_start(block, slot) <= cycle { able |= bit(slot) }
   }
 
-  released
+  able
 }
 
 // Of the `ready` instructions that await no store of their own block, returns one that older blocks
-// release soonest.
-internal fn Hazards.first_released(self, block: WiredBlock, ready: Mask, arrived: Mask) -> Slot? {
+// let start soonest.
+internal fn Hazards.soonest_to_start(self, block: WiredBlock, ready: Mask, arrived: Mask) -> Slot? {
   proved require is_below(ready, block.nodes.size)
   claim @is_soonest(result, block, ready, arrived)
 
@@ -76,7 +78,10 @@ internal fn Hazards.first_released(self, block: WiredBlock, ready: Mask, arrived
 
     slot = pop_first(edit rest)
     if block.nodes[slot].earlier_stores & ~arrived != 0 { continue }
-    if soonest is some(other) and @release(block, other) <= @release(block, slot) { continue }
+    if soonest is some(other) and @earliest_start(block, other) <= @earliest_start(block, slot) {
+      continue
+    }
+
     soonest = slot
   }
 
@@ -143,7 +148,7 @@ pub spec fn Hazards.is_soonest(
   if soonest is some(slot) {
     is_willing(block, ready, arrived, slot) and every other in 0..slot_count {
       not is_willing(block, ready, arrived, other)
-        or @release(block, slot) <= @release(block, other)
+        or @earliest_start(block, slot) <= @earliest_start(block, other)
     }
   } else {
     every other in 0..slot_count { not is_willing(block, ready, arrived, other) }

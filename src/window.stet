@@ -49,7 +49,7 @@ pub data Scoreboard {
   // It has been sent a token that cancels it.
   doomed: Mask = 0,
   // Its token is on the way, or has reached its targets.
-  in_flight: Mask = 0,
+  in_transit: Mask = 0,
   arrived: Mask = 0,
   // Its token is an empty one.
   empty: Mask = 0,
@@ -62,7 +62,7 @@ pub data Scoreboard {
 // canceled. The extra one, at `no_sender`, is always 0, so a missing operand needs no branch.
 pub data Window {
   tokens: [Token; slot_count + 1],
-  // For each token in flight, the cycle in which it arrives.
+  // For each token in transit, the cycle in which it arrives.
   due: [Cycle; slot_count],
   stores: StoreQueue,
 }
@@ -132,7 +132,7 @@ internal inline fn Window.execute(
     var ready = board.ready(), room: Room = timing.issue_width
     if overlaps and board.cycle < hazards.clear_from {
       board.cycle = @end_of_stall(board, block, hazards)
-      ready = hazards.released(block, ready, board.cycle)
+      ready = hazards.able_to_start(block, ready, board.cycle)
       room = hazards.calendar.room(board.cycle)
     }
 
@@ -162,7 +162,7 @@ internal inline fn Window.execute(
 
     // An idle block is stuck, unless a token is still to come.
     is_idle = board.waiting == waiting
-    if is_idle and board.in_flight == 0 {
+    if is_idle and board.in_transit == 0 {
       proof unwilling_slots_await_stores(board, block)
       proof idle_block_is_stuck(board, block)
       break
@@ -190,21 +190,21 @@ inline fn Window.end_of_stall(
   proved require is_below(board.ready(), block.nodes.size)
   claim board.cycle <= result <= max(board.cycle, hazards.clear_from)
   claim result == board.cycle
-    or every slot in 0..slot_count { not has_bit(board.in_flight, slot) or result < @due[slot] }
+    or every slot in 0..slot_count { not has_bit(board.in_transit, slot) or result < @due[slot] }
 
   // Waiting for an older block never makes this one look stuck.
   claim board.waiting & board.doomed != 0
     or board.can_go_on(
       block,
-      hazards.released(block, board.ready(), result),
+      hazards.able_to_start(block, board.ready(), result),
       hazards.calendar.room(result),
     )
 
   if board.waiting & board.doomed != 0 { return board.cycle }
 
-  slot = hazards.first_released(block, board.ready(), board.arrived) else return board.cycle
-  opening = hazards.calendar.first_with_room(max(board.cycle, hazards.release(block, slot)))
-  lands_first = board.in_flight != 0 and @due[@next_to_arrive(board.in_flight)] <= opening
+  slot = hazards.soonest_to_start(block, board.ready(), board.arrived) else return board.cycle
+  opening = hazards.calendar.first_with_room(max(board.cycle, hazards.earliest_start(block, slot)))
+  lands_first = board.in_transit != 0 and @due[@next_to_arrive(board.in_transit)] <= opening
   if lands_first { board.cycle } else { opening }
 }
 
@@ -237,21 +237,21 @@ inline fn Window.issue_up_to(
   claim board.waiting < was.waiting or (board == was and not can_issue(block, ready, arrived, room))
 
   waiting = board.waiting
-  var untried = ready, left: Int = room
-  while untried != 0 and left > 0 {
+  var untried = ready, spare: Int = room
+  while untried != 0 and spare > 0 {
     invariant @is_consistent(board, block) and board.is_partway_from(was, 0)
     invariant is_within(untried, ready) and is_within(untried, board.waiting)
-    invariant left >= 0 and (waiting & ~board.waiting).count_ones() + left == room
+    invariant spare >= 0 and (waiting & ~board.waiting).count_ones() + spare == room
     invariant board.waiting < waiting
       or (board == was
-        and can_issue(block, untried, arrived, left) == can_issue(block, ready, arrived, room))
+        and can_issue(block, untried, arrived, spare) == can_issue(block, ready, arrived, room))
 
     slot = pop_first(edit untried)
     proof earlier_stores_are_awaited(block, arrived, slot)
     if block.nodes[slot].earlier_stores & ~arrived != 0 { continue }
     proof one_more_slot(waiting, board.waiting, slot)
     @issue(edit board, block, slot, registers, memory, timing)
-    left -= 1
+    spare -= 1
   }
 
   waiting & ~board.waiting
@@ -328,7 +328,7 @@ inline fn Window.issue(
   claim board.waiting < old board.waiting
   claim @is_consistent(board, block), board.has_sent_just(old board, slot)
   claim every other in 0..slot_count { other == slot or @due[other] == (old @due)[other] }
-  claim if has_bit(board.in_flight, slot) { board.cycle < @due[slot] <= board.cycle + max_latency }
+  claim if has_bit(board.in_transit, slot) { board.cycle < @due[slot] <= board.cycle + max_latency }
 
   proof ready_slot_has_inputs(self, board, block, slot)
   proof inputs_decide_signal(self, board, block, slot)
@@ -403,7 +403,7 @@ inline fn Window.merge(edit self, edit board: Scoreboard, block: WiredBlock, slo
   proved require block.nodes[slot].opcode == :merge, board.cycle <= last_issue_cycle
   claim board.knows_inputs(), @has_true_tokens(board, block)
   claim board.arrived == old board.arrived | bit(slot),
-    board.in_flight == old board.in_flight,
+    board.in_transit == old board.in_transit,
     @due == old @due
 
   proof merge_decides_signal(self, board, block, slot)
@@ -457,11 +457,11 @@ inline fn Window.send_value(
   claim board.knows_inputs(), @has_true_tokens(board, block)
   claim if cycles == 1 {
     board.arrived == old board.arrived | bit(slot)
-      and board.in_flight == old board.in_flight
+      and board.in_transit == old board.in_transit
       and @due == old @due
   } else {
     board.arrived == old board.arrived
-      and board.in_flight == old board.in_flight | bit(slot)
+      and board.in_transit == old board.in_transit | bit(slot)
       and @due[slot] == board.cycle + cycles
   }
 
@@ -475,7 +475,7 @@ inline fn Window.send_value(
     board.deliver(block, slot, cancels)
   } else {
     @due[slot] = board.cycle + cycles
-    board.in_flight |= bit(slot)
+    board.in_transit |= bit(slot)
   }
 }
 
@@ -524,43 +524,43 @@ inline fn Window.send_fault(
 // Moves on a cycle, or if the block is idle, to the cycle in which its next token arrives.
 inline fn Window.advance(self, edit board: Scoreboard, block: WiredBlock, is_idle: Bool) {
   proved require board.cycle <= last_issue_cycle
-  proved require @is_consistent(board, block), not is_idle or board.in_flight != 0
-  claim @is_consistent(board, block), is_within(board.in_flight, old board.in_flight)
+  proved require @is_consistent(board, block), not is_idle or board.in_transit != 0
+  claim @is_consistent(board, block), is_within(board.in_transit, old board.in_transit)
   claim if is_idle {
     any slot in 0..slot_count {
-      has_bit(old board.in_flight, slot) and board.cycle == @due[slot]
+      has_bit(old board.in_transit, slot) and board.cycle == @due[slot]
     }
   } else {
     board.cycle == old board.cycle + 1
   }
 
-  claim if is_idle { board.in_flight < old board.in_flight }
+  claim if is_idle { board.in_transit < old board.in_transit }
   claim is_within(old board.arrived, board.arrived)
   claim every slot in 0..slot_count {
-    not has_bit(board.in_flight, slot) or @due[slot] > board.cycle
+    not has_bit(board.in_transit, slot) or @due[slot] > board.cycle
   }
 
-  awaited: Slot? = if is_idle { @next_to_arrive(board.in_flight) } else { none }
+  awaited: Slot? = if is_idle { @next_to_arrive(board.in_transit) } else { none }
   board.cycle = if awaited is some(slot) { @due[slot] } else { board.cycle + 1 }
   @land(edit board, block)
 
   // The awaited token has landed, so a block can't stay idle forever.
-  prove if awaited is some(slot) { not has(board.in_flight, slot) }
+  prove if awaited is some(slot) { not has(board.in_transit, slot) }
 }
 
-inline fn Window.next_to_arrive(self, in_flight: Mask) -> Slot {
-  require in_flight != 0
-  claim has(in_flight, result)
+inline fn Window.next_to_arrive(self, in_transit: Mask) -> Slot {
+  require in_transit != 0
+  claim has(in_transit, result)
   claim every other in 0..slot_count {
-    not has_bit(in_flight, other) or @due[result] <= @due[other]
+    not has_bit(in_transit, other) or @due[result] <= @due[other]
   }
 
-  var rest = in_flight
+  var rest = in_transit
   var earliest = pop_first(edit rest)
   while rest != 0 {
-    invariant has(in_flight, earliest) and rest & ~in_flight == 0
+    invariant has(in_transit, earliest) and rest & ~in_transit == 0
     invariant every other in 0..slot_count {
-      not has_bit(in_flight, other) or has_bit(rest, other) or @due[earliest] <= @due[other]
+      not has_bit(in_transit, other) or has_bit(rest, other) or @due[earliest] <= @due[other]
     }
 
     slot = pop_first(edit rest)
@@ -573,21 +573,22 @@ inline fn Window.next_to_arrive(self, in_flight: Mask) -> Slot {
 // Delivers the tokens whose latency is up.
 inline fn Window.land(self, edit board: Scoreboard, block: WiredBlock) {
   proved require @is_consistent(board, block)
-  claim @is_consistent(board, block), is_within(board.in_flight, old board.in_flight)
-  claim board.in_flight <= old board.in_flight
-  claim every slot in 0..slot_count { not has(board.in_flight, slot) or @due[slot] > board.cycle }
+  claim @is_consistent(board, block), is_within(board.in_transit, old board.in_transit)
+  claim board.in_transit <= old board.in_transit
+  claim every slot in 0..slot_count { not has(board.in_transit, slot) or @due[slot] > board.cycle }
 
-  var rest = board.in_flight
+  var rest = board.in_transit
   while rest != 0 {
     invariant @is_consistent(board, block)
-    invariant is_within(rest, board.in_flight) and is_within(board.in_flight, old board.in_flight)
+    invariant is_within(rest, board.in_transit)
+      and is_within(board.in_transit, old board.in_transit)
     invariant every other in 0..slot_count {
-      not has(board.in_flight, other) or has(rest, other) or @due[other] > board.cycle
+      not has(board.in_transit, other) or has(rest, other) or @due[other] > board.cycle
     }
 
     slot = pop_first(edit rest)
     if @due[slot] > board.cycle { continue }
-    board.in_flight &= ~bit(slot)
+    board.in_transit &= ~bit(slot)
     board.deliver(block, slot, @tokens[slot].cancels)
   }
 }

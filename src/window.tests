@@ -49,7 +49,7 @@ test "an untaken condition sends an empty token, which cancels what depends on i
 test "a block doesn't wait for work that no output needs" {
   source =
     "writes r1 | read r0 -> d.left m.predicate | d: div #3 -> m.left | m: move if_true -> r1 | halt"
-  expect board_after(source) is Scoreboard { in_flight: 0b0010, empty: 0b0100, cycle: 2, .. }
+  expect board_after(source) is Scoreboard { in_transit: 0b0010, empty: 0b0100, cycle: 2, .. }
 }
 
 test "a fault travels to the outputs, and is blamed on where it began" {

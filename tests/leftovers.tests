@@ -55,7 +55,7 @@ test "an earlier block's token doesn't stand in for one that never comes" {
   expect machine.registers[1..3] == [7, 0] and machine.next_block == 1
 }
 
-test "a token that's still in flight, or a fault that nothing needed, ends with its block" {
+test "a token that's still in transit, or a fault that nothing needed, ends with its block" {
   (report, machine) = run_narrow_and_wide("""
     block first
       constant #60 -> unused.left

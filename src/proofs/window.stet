@@ -12,12 +12,12 @@ spec fn Window.is_consistent(self, board: Scoreboard, block: WiredBlock) -> Bool
 
 spec fn Scoreboard.expected(self, slot: Int) -> Signal { sent_by(@start.signals(), slot) }
 
-spec fn Scoreboard.sent(self) -> Mask { @arrived | @in_flight }
+spec fn Scoreboard.sent(self) -> Mask { @arrived | @in_transit }
 
-// An instruction is waiting, in flight or arrived, and a slot with no instruction is none of those.
+// An instruction is waiting, in transit or arrived. A slot with no instruction is none of those.
 spec fn Scoreboard.has_one_stage_each(self) -> Bool {
   every slot in 0..slot_count {
-    Int(has_bit(@waiting, slot)) + Int(has_bit(@in_flight, slot)) + Int(has_bit(@arrived, slot))
+    Int(has_bit(@waiting, slot)) + Int(has_bit(@in_transit, slot)) + Int(has_bit(@arrived, slot))
         == Int(slot < @start.block.instructions.size)
       and (has_bit(@arrived, slot) or not has_bit(@faulted, slot))
   }
@@ -58,9 +58,9 @@ spec fn Window.has_true_tokens(self, board: Scoreboard, block: WiredBlock) -> Bo
 
 spec fn is_true_token(token: Token, board: Scoreboard, block: WiredBlock, slot: Slot) -> Bool {
   signal = board.expected(slot)
-  is_sent = has_bit(board.arrived, slot) or has_bit(board.in_flight, slot)
+  is_sent = has_bit(board.arrived, slot) or has_bit(board.in_transit, slot)
   has_bit(board.empty, slot) == (has_bit(board.arrived, slot) and signal == :empty)
-    and (not has_bit(board.in_flight, slot) or signal is :value(_))
+    and (not has_bit(board.in_transit, slot) or signal is :value(_))
     and (not has_bit(board.faulted, slot) or token.value == board.start.address(slot))
     and (not is_sent
       or (token.means(signal, board.faulted)
@@ -83,7 +83,7 @@ spec fn Window.can_send(self, board: Scoreboard, block: WiredBlock, slot: Slot) 
   board.start.block == block.source
     and slot < block.nodes.size
     and not has_bit(board.arrived, slot)
-    and not has_bit(board.in_flight, slot)
+    and not has_bit(board.in_transit, slot)
     and board.knows_inputs()
     and @has_true_tokens(board, block)
 }
@@ -94,9 +94,9 @@ spec fn Scoreboard.are_causes(self, causes: Mask, slot: Slot) -> Bool {
 
 // Whether one more token has arrived or set off, and it's this slot's.
 spec fn Scoreboard.has_sent_just(self, was: Scoreboard, slot: Slot) -> Bool {
-  (@arrived == was.arrived | bit(slot) and @in_flight == was.in_flight)
+  (@arrived == was.arrived | bit(slot) and @in_transit == was.in_transit)
     or (@arrived == was.arrived
-      and @in_flight == was.in_flight | bit(slot)
+      and @in_transit == was.in_transit | bit(slot)
       and @expected(slot) is :value(_))
 }
 
@@ -107,8 +107,8 @@ spec fn is_within(part: Mask, whole: Mask) -> Bool {
 // Without this, the proofs about sending only just pass, and may fail in an importer's project.
 proof fn sending_keeps_causes(board: Scoreboard, slot: Slot) {
   spec sent = board.sent() | bit(slot)
-  claim (board.arrived | bit(slot)) | board.in_flight == sent,
-    board.arrived | (board.in_flight | bit(slot)) == sent
+  claim (board.arrived | bit(slot)) | board.in_transit == sent,
+    board.arrived | (board.in_transit | bit(slot)) == sent
   claim every causes: Mask { causes & ~board.sent() != 0 or causes & ~sent == 0 }
 }
 
@@ -215,7 +215,7 @@ proof fn earlier_stores_are_awaited(block: WiredBlock, arrived: Mask, slot: Slot
 
 proof fn idle_block_is_stuck(board: Scoreboard, block: WiredBlock) {
   require board.start.block == block.source, board.has_one_stage_each(), board.knows_inputs()
-  require board.in_flight == 0, board.cannot_move(block)
+  require board.in_transit == 0, board.cannot_move(block)
   require every slot in 0..slot_count {
     not has_bit(board.arrived, slot) or board.expected(slot) != :missing
   }
@@ -238,7 +238,7 @@ proof fn held_up_slot_sends_nothing(board: Scoreboard, block: WiredBlock, slot: 
   spec sent = arrivals(board.start, board.arrived)
 
   require board.start.block == block.source, board.has_one_stage_each(), board.knows_inputs()
-  require board.in_flight == 0, board.cannot_move(block), not has_bit(board.arrived, slot)
+  require board.in_transit == 0, board.cannot_move(block), not has_bit(board.arrived, slot)
 
   claim board.start.reaction(sent, slot) == :missing
 
@@ -253,15 +253,15 @@ proof fn held_up_slot_sends_nothing(board: Scoreboard, block: WiredBlock, slot: 
 
 spec fn Window.is_due_by(self, board: Scoreboard, cycle: Int) -> Bool {
   every slot in 0..slot_count {
-    not has_bit(board.in_flight, slot) or board.cycle < @due[slot] <= cycle
+    not has_bit(board.in_transit, slot) or board.cycle < @due[slot] <= cycle
   }
 }
 
-// Whether each token in flight is due when it was before, or else has just set off.
+// Whether each token in transit is due when it was before, or else has just set off.
 spec fn Window.has_new_dues(self, board: Scoreboard, old_window: Window, was: Scoreboard) -> Bool {
   every slot in 0..slot_count {
-    not has_bit(board.in_flight, slot)
-      or (has_bit(was.in_flight, slot) and @due[slot] == old_window.due[slot])
+    not has_bit(board.in_transit, slot)
+      or (has_bit(was.in_transit, slot) and @due[slot] == old_window.due[slot])
       or board.cycle < @due[slot] <= board.cycle + max_latency
   }
 }
@@ -285,7 +285,7 @@ spec fn Scoreboard.cannot_move(self, block: WiredBlock) -> Bool {
 
 // If a slot is willing to issue, then a token is still to come, or an untried slot will issue.
 spec fn Scoreboard.can_go_on(self, block: WiredBlock, untried: Mask, room: Int) -> Bool {
-  @in_flight != 0
+  @in_transit != 0
     or (every slot in 0..slot_count { not is_willing(block, @ready(), @arrived, slot) })
     or can_issue(block, untried, @arrived, room)
 }
@@ -306,27 +306,27 @@ proof fn unwilling_slots_await_stores(board: Scoreboard, block: WiredBlock) {
   }
 }
 
-// Of the slots below `end`, one that's waiting has to start and to land, and one in flight to land.
+// Of the slots below `end`, a waiting one has to start and to land, and one in transit to land.
 spec fn Scoreboard.moves_left(self, end: Int) -> Int {
   claim 0 <= result <= 2 * max(end, 0)
   claim result > 0 or every slot in 0..end {
-    not has_bit(@waiting, slot) and not has_bit(@in_flight, slot)
+    not has_bit(@waiting, slot) and not has_bit(@in_transit, slot)
   }
 
   if end <= 0 { return 0 }
   @moves_left(end - 1)
-    + if has_bit(@waiting, end - 1) { 2 } else { Int(has_bit(@in_flight, end - 1)) }
+    + if has_bit(@waiting, end - 1) { 2 } else { Int(has_bit(@in_transit, end - 1)) }
 }
 
 proof fn progress_uses_a_move(board: Scoreboard, was: Scoreboard) {
   require board.start == was.start, board.has_one_stage_each(), was.has_one_stage_each()
   require is_within(board.waiting, was.waiting), is_within(was.arrived, board.arrived)
-  require board.waiting != was.waiting or board.in_flight != was.in_flight
+  require board.waiting != was.waiting or board.in_transit != was.in_transit
   claim board.moves_left(slot_count) < was.moves_left(slot_count)
 
   no_move_is_undone(board, was, slot_count)
   mask_has_a_slot(board.waiting ^ was.waiting)
-  mask_has_a_slot(board.in_flight ^ was.in_flight)
+  mask_has_a_slot(board.in_transit ^ was.in_transit)
 }
 
 proof fn no_move_is_undone(board: Scoreboard, was: Scoreboard, end: Int) {
@@ -336,7 +336,7 @@ proof fn no_move_is_undone(board: Scoreboard, was: Scoreboard, end: Int) {
   claim board.moves_left(end) <= was.moves_left(end)
   claim board.moves_left(end) < was.moves_left(end) or every slot in 0..end {
     has_bit(board.waiting, slot) == has_bit(was.waiting, slot)
-      and has_bit(board.in_flight, slot) == has_bit(was.in_flight, slot)
+      and has_bit(board.in_transit, slot) == has_bit(was.in_transit, slot)
   }
 
   if end > 0 { no_move_is_undone(board, was, end - 1) }
