@@ -5,7 +5,7 @@
 
 import ./calendar { Calendar }
 import ./isa { Register, Slot, register_count, slot_count }
-import ./mask { Mask, bit, has, is_below, pop_first }
+import ./mask { Mask, bit, has, is_below, pop_first, pop_first32 }
 import ./timing { Cycle, Timing }
 import ./wiring { WiredBlock }
 
@@ -119,13 +119,12 @@ internal fn Hazards.note_completion(edit self, block: WiredBlock, empty: Mask) {
   while rest != 0 {
     invariant rest & ~block.writes == 0
 
-    register: Register = rest.trailing_zeros()
+    register = pop_first32(edit rest)
     writer = block.writers[register]
 
     // Behind an empty token, a read also waits for whatever it would have without this block.
     older = if has(empty, writer) { @reads_from[register] } else { 0 }
     @reads_from[register] = max(older, @arrivals[writer])
-    rest &= rest - 1
   }
 }
 

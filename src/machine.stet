@@ -7,7 +7,7 @@ import ./ending {
 }
 import ./hazards { Hazards }
 import ./isa { Register, Slot, order_count, register_count, slot_count }
-import ./mask { Mask, first, has, low_mask_has_few_slots, pop_first }
+import ./mask { Mask, first, has, low_mask_has_few_slots, pop_first, pop_first32 }
 import ./soundness { has_sound_targets, sender }
 import ./timing { Cycle, Timing }
 import ./window { Scoreboard, Window, has_true_stores, max_window_cycles, queue_has_true_bytes }
@@ -235,10 +235,9 @@ inline fn Machine.commit(
         }
     }
 
-    register: Register = rest.trailing_zeros()
+    register = pop_first32(edit rest)
     writer = block.writers[register]
     if not has(board.empty, writer) { @registers[register] = window.tokens[writer].value }
-    rest &= rest - 1
   }
 
   window.stores.commit(edit @memory)

@@ -39,6 +39,20 @@ pub inline fn pop_first(edit mask: Mask) -> Slot {
   slot
 }
 
+// The same, for a mask of registers or of the numbers of stores.
+pub inline fn pop_first32(edit mask: u32) -> Int {
+  require mask != 0
+  claim 0 <= result < 32 and mask < old mask and has_bit32(old mask, result)
+  claim every other in 0..32 { other >= result or not has_bit32(old mask, other) }
+  claim every other in 0..32 {
+    has_bit32(mask, other) == (has_bit32(old mask, other) and other != result)
+  }
+
+  lowest = mask.trailing_zeros()
+  mask &= mask - 1
+  lowest
+}
+
 // Returns the instructions that pass a test.
 pub fn slots_where(instructions: Instructions, passes: pure fn(Instruction) -> Bool) -> Mask {
   claim every slot in 0..slot_count {

@@ -2,6 +2,7 @@
 // them.
 
 import ./isa { Order, order_count }
+import ./mask { pop_first32 }
 
 // How many bytes a load or a store moves.
 pub type Width = Int where it is 1 | 2 | 4 | 8
@@ -61,7 +62,7 @@ pub inline fn StoreQueue.load(self, memory: [u8], order: Order, span: Span) -> u
         == if at < span.width { @byte_before(done, memory, span.address + at) } else { 0 }
     }
 
-    next = pop_order(edit earlier)
+    next = pop_first32(edit earlier)
     proof gap_changes_nothing(self, memory, done, next)
     value = overlay(value, span, @stores[next])
     spec done = next + 1
@@ -86,28 +87,13 @@ internal inline fn StoreQueue.commit(self, edit memory: [u8]) {
       memory[address] == @byte_before(done, old memory, address)
     }
 
-    next = pop_order(edit rest)
+    next = pop_first32(edit rest)
     proof gap_changes_nothing(self, old memory, done, next)
     write_span(edit memory, @stores[next].span, @stores[next].value)
     spec done = next + 1
   }
 
   proof gap_changes_nothing(self, old memory, done, order_count)
-}
-
-// Removes the lowest number from a mask of them, and returns it.
-inline fn pop_order(edit orders: u32) -> Order {
-  require orders != 0
-  claim orders < old orders and has_bit32(old orders, result)
-  claim every order in 0..order_count {
-    has_bit32(orders, order) == (has_bit32(old orders, order) and order != result)
-  }
-
-  claim every order in 0..order_count { order >= result or not has_bit32(old orders, order) }
-
-  lowest = orders.trailing_zeros()
-  orders &= orders - 1
-  lowest
 }
 
 // Replaces those bytes of a value, which was read from `span`, that the store covers.
