@@ -100,6 +100,7 @@ internal inline fn Machine.step(
 
   // Each call is inlined, so a block that runs alone pays nothing for overlap. That saves a tenth.
   board = if overlaps {
+    hazards.note_beginning(from)
     window.execute(edit hazards, block, @registers, @memory, timing, from, overlaps: true)
   } else {
     window.execute(edit hazards, block, @registers, @memory, timing, from, overlaps: false)

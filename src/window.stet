@@ -108,7 +108,6 @@ internal inline fn Window.execute(
   claim hazards.clear_from <= max(old hazards.clear_from, result.cycle)
 
   @stores.clear()
-  if overlaps { hazards.note_beginning(from) }
   var board = Scoreboard {
     start: proof_only(Start { block: block.source, registers, memory }),
     waiting: block.all,
@@ -122,61 +121,114 @@ internal inline fn Window.execute(
     invariant board.start == Start { block: block.source, registers, memory }
     invariant @is_consistent(board, block) and board.moves_left(slot_count) <= max_passes - pass
     invariant from <= board.cycle <= unhindered + pass * max_latency
-    invariant @is_due_by(board, unhindered + pass * max_latency)
+    invariant @is_due_by(board, board.cycle + max_latency)
     invariant hazards.calendar.width == timing.issue_width
       and hazards.clear_from <= max(old hazards.clear_from, board.cycle)
 
     if block.outputs & ~board.arrived == 0 { break }
 
     prove is_below(board.ready(), block.nodes.size)
-    var ready = board.ready(), room: Room = timing.issue_width
-    if overlaps and board.cycle < hazards.clear_from {
-      board.cycle = @end_of_stall(board, block, hazards)
-      ready = hazards.able_to_start(block, ready, board.cycle)
-      room = hazards.calendar.room(board.cycle)
+    started = if overlaps {
+      @run_shared_cycle(edit hazards, edit board, block, registers, memory, timing)
+    } else {
+      @run_cycle(edit board, block, board.ready(), timing.issue_width, registers, memory, timing)
     }
 
-    // A cycle acts on how things stood when it began, though the board changes as it goes.
-    arrived = board.arrived
-    waiting = board.waiting
-    var canceled = waiting & board.doomed
-    spec began = board
-    proof ready_slots_are_ready(began)
-    prove not overlaps or room == hazards.calendar.room(board.cycle)
-
-    // Any stall has been skipped, so this pass makes a move unless the block is stuck.
-    prove canceled != 0 or began.can_go_on(block, ready, room)
-
-    while canceled != 0 {
-      invariant @is_consistent(board, block) and board.is_partway_from(began, ready)
-      invariant @is_due_by(board, unhindered + pass * max_latency)
-      invariant is_within(canceled, board.waiting) and is_within(canceled, began.doomed)
-      invariant board.waiting < waiting or (board == began and canceled == waiting & began.doomed)
-
-      slot = pop_first(edit canceled)
-      proof doomed_slot_is_empty(began, slot)
-      @cancel(edit board, block, slot, arrived)
-    }
-
-    started = @issue_up_to(room, edit board, block, ready, arrived, registers, memory, timing)
-
-    // An idle block is stuck, unless a token is still to come.
-    is_idle = board.waiting == waiting
-    if is_idle and board.in_transit == 0 {
-      proof unwilling_slots_await_stores(board, block)
-      proof idle_block_is_stuck(board, block)
-      break
-    }
-
-    cycle = board.cycle
-    @advance(edit board, block, is_idle)
-    outputs = block.outputs & board.arrived & ~arrived
-    if overlaps { hazards.note_moves(started, cycle, outputs, board.cycle) }
-    proof progress_uses_a_move(board, began)
+    if started is none { break }
   }
 
   proof causes_are_instructions(self, board, block)
   board
+}
+
+// Cancels the doomed instructions, starts as many `ready` ones as there's room for, and moves the
+// clock on. It returns those that it started, or none if the block is stuck.
+inline fn Window.run_cycle(
+  edit self,
+  edit board: Scoreboard,
+  block: WiredBlock,
+  ready: Mask,
+  room: Room,
+  registers: [Int; register_count],
+  memory: [u8],
+  timing: Timing,
+) -> Mask? {
+  spec began = old board
+  proved require @is_consistent(board, block), @is_due_by(board, board.cycle + max_latency)
+  proved require board.start.registers == registers, board.start.memory == memory
+  proved require board.cycle <= last_issue_cycle, room <= timing.issue_width
+  proved require is_within(ready, board.ready())
+
+  // Whatever the caller holds back, this makes a move unless the block is stuck.
+  proved require board.waiting & board.doomed != 0 or board.can_go_on(block, ready, room)
+  claim @is_consistent(board, block), @is_due_by(board, board.cycle + max_latency)
+  claim board.start == began.start, began.cycle <= board.cycle <= began.cycle + max_latency
+  claim if result is some(started) {
+    started.count_ones() <= room and board.has_moved_on_from(began)
+  } else {
+    board.has_all_that_can_come()
+  }
+
+  // A cycle acts on how things stood when it began, though the board changes as it goes.
+  arrived = board.arrived
+  waiting = board.waiting
+  proof ready_slots_are_ready(began)
+  @cancel_doomed(edit board, block)
+  started = @issue_up_to(room, edit board, block, ready, arrived, registers, memory, timing)
+
+  // An idle block is stuck, unless a token is still to come.
+  is_idle = board.waiting == waiting
+  if is_idle and board.in_transit == 0 {
+    proof unwilling_slots_await_stores(board, block)
+    proof idle_block_is_stuck(board, block)
+    return none
+  }
+
+  @advance(edit board, block, is_idle)
+  proof progress_uses_a_move(board, began)
+  started
+}
+
+// Runs a cycle with just what older blocks allow, and records what younger ones have to wait for.
+inline fn Window.run_shared_cycle(
+  edit self,
+  edit hazards: Hazards,
+  edit board: Scoreboard,
+  block: WiredBlock,
+  registers: [Int; register_count],
+  memory: [u8],
+  timing: Timing,
+) -> Mask? {
+  spec unhindered = max(old board.cycle, old hazards.clear_from)
+  proved require @is_consistent(board, block), @is_due_by(board, board.cycle + max_latency)
+  proved require board.start.registers == registers, board.start.memory == memory
+  proved require max(board.cycle, hazards.clear_from) <= last_issue_cycle
+  proved require hazards.calendar.width == timing.issue_width
+  claim @is_consistent(board, block), @is_due_by(board, board.cycle + max_latency)
+  claim board.start == old board.start, old board.cycle <= board.cycle <= unhindered + max_latency
+  claim if result is none {
+    board.has_all_that_can_come()
+  } else {
+    board.has_moved_on_from(old board)
+  }
+
+  claim hazards.calendar.width == timing.issue_width
+  claim hazards.clear_from <= max(old hazards.clear_from, board.cycle)
+
+  prove is_below(board.ready(), block.nodes.size)
+  var ready = board.ready(), room: Room = timing.issue_width
+  if board.cycle < hazards.clear_from {
+    board.cycle = @end_of_stall(board, block, hazards)
+    ready = hazards.able_to_start(block, ready, board.cycle)
+    room = hazards.calendar.room(board.cycle)
+  }
+
+  prove room == hazards.calendar.room(board.cycle)
+  cycle = board.cycle
+  arrived = board.arrived
+  started = try @run_cycle(edit board, block, ready, room, registers, memory, timing)
+  hazards.note_moves(started, cycle, block.outputs & board.arrived & ~arrived, board.cycle)
+  started
 }
 
 // Returns the first cycle in which older blocks let this one start an instruction. If it has one to
@@ -206,6 +258,27 @@ inline fn Window.end_of_stall(
   opening = hazards.calendar.first_with_room(max(board.cycle, hazards.earliest_start(block, slot)))
   lands_first = board.in_transit != 0 and @due[@next_to_arrive(board.in_transit)] <= opening
   if lands_first { board.cycle } else { opening }
+}
+
+// Cancels the instructions that are doomed already. Any that this dooms wait for the next cycle.
+inline fn Window.cancel_doomed(edit self, edit board: Scoreboard, block: WiredBlock) {
+  spec began = old board
+  proved require @is_consistent(board, block)
+  claim @is_consistent(board, block), board.is_partway_from(began, began.ready())
+  claim board.waiting < began.waiting or (board == began and began.waiting & began.doomed == 0)
+
+  arrived = board.arrived
+  var rest = board.waiting & board.doomed
+  while rest != 0 {
+    invariant @is_consistent(board, block) and board.is_partway_from(began, began.ready())
+    invariant is_within(rest, board.waiting) and is_within(rest, began.doomed)
+    invariant board.waiting < began.waiting
+      or (board == began and rest == began.waiting & began.doomed)
+
+    slot = pop_first(edit rest)
+    proof doomed_slot_is_empty(began, slot)
+    @cancel(edit board, block, slot, arrived)
+  }
 }
 
 // Issues the lowest of the `ready` slots, as many as there's room for, and returns those. `arrived`

@@ -213,6 +213,10 @@ proof fn earlier_stores_are_awaited(block: WiredBlock, arrived: Mask, slot: Slot
   claim (block.nodes[slot].earlier_stores & ~arrived != 0) == awaits_store(block, arrived, slot)
 }
 
+spec fn Scoreboard.has_all_that_can_come(self) -> Bool {
+  every slot in 0..slot_count { has_bit(@arrived, slot) or @expected(slot) == :missing }
+}
+
 proof fn idle_block_is_stuck(board: Scoreboard, block: WiredBlock) {
   require board.start.block == block.source, board.has_one_stage_each(), board.knows_inputs()
   require board.in_transit == 0, board.cannot_move(block)
@@ -220,9 +224,7 @@ proof fn idle_block_is_stuck(board: Scoreboard, block: WiredBlock) {
     not has_bit(board.arrived, slot) or board.expected(slot) != :missing
   }
 
-  claim every slot in 0..slot_count {
-    has_bit(board.arrived, slot) or board.expected(slot) == :missing
-  }
+  claim board.has_all_that_can_come()
 
   sent = arrivals(board.start, board.arrived)
   prove every slot in 0..slot_count {
@@ -316,6 +318,10 @@ spec fn Scoreboard.moves_left(self, end: Int) -> Int {
   if end <= 0 { return 0 }
   @moves_left(end - 1)
     + if has_bit(@waiting, end - 1) { 2 } else { Int(has_bit(@in_transit, end - 1)) }
+}
+
+spec fn Scoreboard.has_moved_on_from(self, was: Scoreboard) -> Bool {
+  @cycle > was.cycle and @moves_left(slot_count) < was.moves_left(slot_count)
 }
 
 proof fn progress_uses_a_move(board: Scoreboard, was: Scoreboard) {
