@@ -2,6 +2,8 @@
 
 import ./isa { Instruction, Instructions, Slot, slot_count }
 
+part proofs/mask
+
 // Bit n stands for the instruction in slot n.
 pub type Mask = u64
 
@@ -71,20 +73,6 @@ pub fn slots_where(instructions: Instructions, passes: pure fn(Instruction) -> B
   mask
 }
 
-pub proof fn mask_has_a_slot(mask: Mask) {
-  claim (mask != 0) == any slot in 0..slot_count { has_bit(mask, slot) }
-}
-
 pub spec fn is_below(mask: Mask, end: Int) -> Bool {
   every slot in 0..slot_count { slot < end or not has_bit(mask, slot) }
-}
-
-pub proof fn low_mask_has_few_slots(mask: Mask, end: Int) {
-  require 0 <= end <= slot_count, is_below(mask, end)
-  claim mask.count_ones() <= end
-}
-
-pub proof fn one_more_slot(all: Mask, rest: Mask, slot: Slot) {
-  require has_bit(all, slot), has_bit(rest, slot)
-  claim (all & ~(rest & ~bit(slot))).count_ones() == (all & ~rest).count_ones() + 1
 }

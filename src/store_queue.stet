@@ -4,6 +4,8 @@
 import ./isa { Order, order_count }
 import ./mask { pop_first32 }
 
+part proofs/store_queue
+
 // How many bytes a load or a store moves.
 pub type Width = Int where it is 1 | 2 | 4 | 8
 
@@ -196,14 +198,4 @@ spec fn is_part(part: u32, whole: u32, from: Int, to: Int) -> Bool {
   every order in 0..order_count {
     has_bit32(part, order) == (has_bit32(whole, order) and from <= order < to)
   }
-}
-
-proof fn gap_changes_nothing(queue: StoreQueue, memory: [u8], from: Int, to: Int) {
-  require 0 <= from <= to <= order_count
-  require every order in from..to { not has_bit32(queue.held, order) }
-  claim every address: Int {
-    queue.byte_before(to, memory, address) == queue.byte_before(from, memory, address)
-  }
-
-  if from < to { gap_changes_nothing(queue, memory, from, to - 1) }
 }

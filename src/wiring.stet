@@ -6,6 +6,8 @@ import ./isa {
 import ./mask { Mask, bit, slots_where }
 import ./soundness { expects, has_sound_targets, is_sound, sender, sends_to }
 
+part proofs/wiring
+
 // The slot that an input's token comes from, or `no_sender` if there's no such input.
 pub const no_sender = slot_count
 pub type Sender = u8 where it <= no_sender
@@ -267,13 +269,6 @@ spec fn Node.has_gained(self, was: Node, at: Slot, slot: Slot, targets: [Target]
         and has_bit(@to_predicate, other)
           == (has_bit(was.to_predicate, other) or (at == slot and targets.has(:predicate(other))))
     }
-}
-
-proof fn gaining_connects(node: Node, was: Node, block: Block, at: Slot, slot: Slot) {
-  require slot < block.instructions.size, has_sound_targets(block, slot)
-  require was.knows_senders(block, at, slot), was.knows_consumers(block, at, slot)
-  require node.has_gained(was, at, slot, block.instructions[slot].targets)
-  claim node.knows_senders(block, at, slot + 1), node.knows_consumers(block, at, slot + 1)
 }
 
 spec fn is_among(target: Target, size: Int) -> Bool {
