@@ -81,7 +81,7 @@ test "a store's empty token frees the loads that were waiting for it" {
   expect report.stop == :halted and machine.registers[1] == 1 and machine.memory == [1, 2, 3, 4]
 }
 
-// NOTES.md asks whether the store should be blamed instead.
+// The store's fault leaves the old byte in place, and that sends the load in slot 0 outside memory.
 test "a load passes over a store that faulted, and the lowest slot is blamed" {
   (report, machine) = run_narrow_and_wide("""
     block a writes r1 stores 0
