@@ -124,7 +124,7 @@ The block's stores are then in memory and its outputs in the registers, and anot
 - Nothing in the package can panic or loop forever, whatever text, bytes, blocks, machine, timing or watch it's given.
 
 ## Where the proofs stop
-- The proofs compare the processor with a second statement of ISA.md's rules, which has no cycles. src/soundness.stet says which blocks may run, src/dataflow.stet which token each instruction sends, and src/ending.stet how a block ends and which store a watch names. `outcome`, in src/program.stet, joins blocks into a run. That these say what ISA.md's words do is for a reader to judge, and for the model below to test.
+- The proofs compare the processor with a second statement of ISA.md's rules, which has no cycles. src/soundness.stet says which blocks may run, src/dataflow.stet which token each instruction sends, and src/ending.stet how a block ends and which store a watch names. src/outcome.stet joins blocks into a run. That these say what ISA.md's words do is for a reader to judge, and for the model below to test.
 - Those rules share some code with the processor, so a slip there would be in both: the arithmetic in src/alu.stet, the limits and the opcodes' kinds in src/isa.stet, `max_blocks_per_run`, which stops any run after about a trillion blocks, and the order of a stored number's bytes, which is `byte_of` in src/store_queue.stet. Of the arithmetic, it's only proved that nothing but a division by zero faults.
 - Running out of memory isn't covered, and nor is your own code, as when it puts 65 instructions in a `Block`.
 - `stet add` proves the package again, which takes a minute or two. A function of yours that calls it can then `claim never panics`. But Stet doesn't yet accept a call of `run` in a file that says `must not panic`, so use `must only panic explicitly` there.

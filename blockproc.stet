@@ -15,6 +15,7 @@ import ./src/machine
 import ./src/program
 import ./src/timing
 import ./src/watch
+import ./src/report
 
 // Blocks, as a compiler builds them.
 pub type Block = isa.Block
@@ -30,8 +31,8 @@ pub type Order = isa.Order
 
 // Running them.
 pub type Program = program.Program
-pub type Report = program.Report
-pub type Stop = program.Stop
+pub type Report = report.Report
+pub type Stop = report.Stop
 pub type Machine = machine.Machine
 pub type Fault = machine.Fault
 pub type Stuck = machine.Stuck
@@ -41,7 +42,7 @@ pub type Latency = timing.Latency
 pub type InFlight = timing.InFlight
 pub type Predictor = timing.Predictor
 pub type Watch = watch.Watch
-pub const max_blocks_per_run: Int = program.max_blocks_per_run
+pub const max_blocks_per_run: Int = report.max_blocks_per_run
 
 // Why they may be refused.
 pub type SyntaxError = assembler.SyntaxError

@@ -2,19 +2,18 @@
 
 import ./binary { Damaged }
 import ./checker { Flaw, check_block }
-import ./ending { abort_of, after_commit, hit_of, is_complete, is_watched, start_of, writes_byte }
+import ./ending { is_watched, start_of, writes_byte }
 import ./hazards { Hazards }
-import ./isa { Block, Slot, order_count, slot_count }
-import ./machine { Fault, Machine, Stuck, max_block_cycles }
+import ./isa { Block, order_count, slot_count }
+import ./machine { Machine, max_block_cycles }
+import ./outcome { Outcome, after_blocks, keeps_watched_bytes, outcome }
 import ./pipeline { Pipeline, max_discarded }
+import ./report { Report, max_blocks_per_run }
 import ./soundness { is_acceptable }
 import ./timing { Timing }
 import ./watch { Watch, first_hit, only_hits_change_watched_bytes, queue_shows_hit }
 import ./window { Window }
 import ./wiring { WiredBlock, wire }
-
-// This is over a trillion. With any more, a report's count of cycles might not fit in an Int.
-pub const max_blocks_per_run = Int.max_value() / max_block_cycles
 
 // The most instructions that a block, and a wrong path before it, can have.
 const max_fetched = slot_count + max_discarded
@@ -26,46 +25,6 @@ pub data Invalid { block: Size, flaw: Flaw }
 
 pub Invalid is Shown {
   fn text(self) -> Text { "block {@block}: {@flaw}" }
-}
-
-// Why a run ended. The machine's `next_block` is where another run would start.
-pub type Stop =
-  | halted
-  | block_limit
-  // The caller set `next_block` to a number that the program doesn't have.
-  | bad_start
-  | faulted(Fault)
-  | stuck(Stuck)
-  // This block committed, and `address` is the lowest watched one that the store in `slot` wrote.
-  | watched(block: Size, slot: Slot, address: Int)
-
-pub Stop is Shown {
-  fn text(self) -> Text {
-    match self {
-      :halted => "halted"
-      :block_limit => "reached max_blocks"
-      :bad_start => "started at a block that doesn't exist"
-      :faulted(fault) => "faulted: {fault}"
-      :stuck(stuck) => "stuck: {stuck}"
-      :watched(block, slot, address) =>
-        "watched: instruction {slot} of block {block} wrote address {address}"
-    }
-  }
-}
-
-// The counts of cycles and of instructions include a block that faulted or got stuck.
-pub data Report {
-  stop: Stop,
-  committed: Int = 0,
-  cycles: Int = 0,
-  fetched: Int = 0,
-  executed: Int = 0,
-  // The fetched instructions that didn't execute, or decided no output of a committed block.
-  wasted: Int = 0,
-  // The exits that were guessed wrong.
-  mispredicted: Int = 0,
-  // The instructions of the blocks behind those guesses, which count as fetched and wasted too.
-  discarded: Int = 0,
 }
 
 // Checks the blocks, and fails at the first flaw.
@@ -231,51 +190,3 @@ pub fn Program.run(
 
 // The blocks that the program was made from.
 pub spec fn Program.source(self) -> [Block] { @blocks.map(block => block.source) }
-
-// The machine once `count` blocks have committed. It's none unless each of them is complete.
-spec fn after_blocks(blocks: [Block], machine: Machine, count: Int) -> Machine? {
-  if count <= 0 { return machine }
-  before = after_blocks(blocks, machine, count - 1) else return none
-  number = before.next_block else return none
-  block = blocks.get(number) else return none
-  start = start_of(block, before)
-  if is_complete(start) { after_commit(start) } else { none }
-}
-
-// Whether the watched bytes are as they began, after each of the first `count` blocks.
-spec fn keeps_watched_bytes(blocks: [Block], machine: Machine, count: Int, watch: Watch?) -> Bool {
-  if count <= 0 { return true }
-  after = after_blocks(blocks, machine, count) else return false
-  keeps_watched_bytes(blocks, machine, count - 1, watch) and every address: Int {
-    not is_watched(watch, address) or after.memory.get(address) == machine.memory.get(address)
-  }
-}
-
-spec data Outcome { stop: Stop, committed: Int, machine: Machine }
-
-// How a run ends, if it has committed some blocks already and may commit `limit` in all.
-spec fn outcome(
-  blocks: [Block],
-  machine: Machine,
-  committed: Int,
-  limit: Int,
-  watch: Watch?,
-) -> Outcome {
-  decreases max(limit - committed, 0)
-
-  number = machine.next_block else return Outcome { stop: :halted, committed, machine }
-  block = blocks.get(number) else return Outcome { stop: :bad_start, committed, machine }
-  if committed >= limit { return Outcome { stop: :block_limit, committed, machine } }
-
-  start = start_of(block, machine)
-  match abort_of(start, blocks.size) {
-    none => if hit_of(start, watch) is some(hit) {
-      stop = Stop.watched(number, hit.slot, hit.address)
-      Outcome { stop, committed: committed + 1, machine: after_commit(start) }
-    } else {
-      outcome(blocks, after_commit(start), committed + 1, limit, watch)
-    }
-    some(:faulted(fault)) => Outcome { stop: :faulted(fault), committed, machine }
-    some(:stuck(stuck)) => Outcome { stop: :stuck(stuck), committed, machine }
-  }
-}
