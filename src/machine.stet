@@ -57,8 +57,9 @@ pub Stuck is Shown {
 // No block takes longer than this to fetch, run and commit, even at the slowest timing.
 pub const max_block_cycles = slot_count + max_window_cycles + Int(u16.max_value())
 
-// What became of one block, the cycle at which it finished running, and what it cost.
-pub data Step { abort: Abort?, finish: Cycle, executed: Int, wasted: Int }
+// What became of one block, the cycle at which it finished running, and how many of its
+// instructions executed and were useful.
+pub data Step { abort: Abort?, finish: Cycle, executed: Int, useful: Int }
 
 // Runs one block of a program that has `block_count`, from cycle `from`, and commits it if it may.
 internal inline fn Machine.step(
@@ -84,10 +85,7 @@ internal inline fn Machine.step(
   // A committed block's stores are left in the queue, for a watch to look at.
   claim if result.abort is none { has_true_stores(window.stores, start, block.stores) }
 
-  // The looser bounds here are the ones that `stet add` can use to rule out an overflow in `run`.
-  claim 0 <= result.executed <= slot_count and -slot_count <= result.wasted <= slot_count
-  claim 0 <= result.executed <= block.nodes.size
-  claim 0 <= result.wasted <= block.nodes.size
+  claim 0 <= result.executed <= block.nodes.size and 0 <= result.useful <= block.nodes.size
 
   // A faulting or stuck block changes nothing, and any other has met `commit`'s requirements.
   claim if result.abort is none { Machine.commit called } else { identical(self, old self) }
@@ -95,7 +93,7 @@ internal inline fn Machine.step(
     has_bit32(block.writes, register) or @registers[register] == (old @registers)[register]
   }
 
-  size = block.nodes.size
+  spec size = block.nodes.size
   overlaps = timing.in_flight > 1
 
   // Each call is inlined, so a block that runs alone pays nothing for overlap. That saves a tenth.
@@ -109,13 +107,13 @@ internal inline fn Machine.step(
   executed = board.executed(block).count_ones()
   proof low_mask_has_few_slots(board.executed(block), size)
   match judge(block, board, window, block_count) {
-    :abort(abort) => Step { abort, finish: board.cycle, executed, wasted: size }
+    :abort(abort) => Step { abort, finish: board.cycle, executed, useful: 0 }
     :commit(next_block, useful) => {
       proof low_mask_has_few_slots(useful, size)
       proof only_complete_blocks_commit(block, board.start, block_count)
       @commit(block, board, window, next_block)
       if overlaps { hazards.note_completion(block, board.empty) }
-      Step { abort: none, finish: board.cycle, executed, wasted: size - useful.count_ones() }
+      Step { abort: none, finish: board.cycle, executed, useful: useful.count_ones() }
     }
   }
 }

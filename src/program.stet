@@ -4,19 +4,17 @@ import ./binary { Damaged }
 import ./checker { Flaw, check_block }
 import ./ending { is_watched, start_of, writes_byte }
 import ./hazards { Hazards }
-import ./isa { Block, order_count, slot_count }
+import ./isa { Block, order_count }
 import ./machine { Machine, max_block_cycles }
 import ./outcome { Outcome, after_blocks, keeps_watched_bytes, outcome }
-import ./pipeline { Pipeline, max_discarded }
+import ./pipeline { Pipeline }
 import ./report { Report, max_blocks_per_run }
 import ./soundness { is_acceptable }
+import ./tally { Tally }
 import ./timing { Timing }
 import ./watch { Watch, first_hit, only_hits_change_watched_bytes, queue_shows_hit }
 import ./window { Window }
 import ./wiring { WiredBlock, wire }
-
-// The most instructions that a block, and a wrong path before it, can have.
-const max_fetched = slot_count + max_discarded
 
 // Blocks that have passed the checker. A block's number is its position.
 pub type Program { blocks: List<WiredBlock> }
@@ -116,64 +114,44 @@ pub fn Program.run(
   }
 
   limit = min(max_blocks, max_blocks_per_run)
-  var window = Window.new(), report = Report { stop: :halted }
+  var window = Window.new(), tally = Tally.new()
   var pipeline = Pipeline.new(timing), hazards = Hazards.new(timing)
   while machine.next_block is some(number) {
-    decreases max(max_blocks, 0) - report.committed
+    decreases max(max_blocks, 0) - tally.blocks
 
-    // Each count and index has its own bound, or `stet add` would report its guard as unproved.
-    invariant pipeline.end <= report.committed * max_block_cycles
-    invariant 0 <= report.fetched <= report.committed * max_fetched
+    invariant pipeline.end <= tally.blocks * max_block_cycles
     invariant if pipeline.youngest is some(youngest) { youngest < @blocks.size }
-    invariant 0 <= report.mispredicted < max(report.committed, 1)
-    invariant 0 <= report.discarded <= report.committed * max_discarded
-    invariant 0 <= report.executed <= report.committed * slot_count
-    invariant -report.committed * slot_count <= report.wasted <= report.committed * max_fetched
-    invariant 0 <= report.executed <= report.fetched - report.discarded
-    invariant report.discarded <= report.wasted <= report.fetched
 
     // Nothing holds a block up past the last commit, so overlap can't add more to `end` than the
     // slowest block does alone.
     invariant hazards.clear_from <= pipeline.end and pipeline.is_drained()
 
     // `stet prove` can find these by itself, but saying them spares each importer the search.
-    invariant 0 <= report.committed <= max(limit, 0)
-    invariant (pipeline.youngest is none) == (report.committed == 0)
-    invariant report.stop == :halted
+    invariant 0 <= tally.blocks <= max(limit, 0)
+    invariant (pipeline.youngest is none) == (tally.blocks == 0)
     invariant window.is_reusable()
     invariant pipeline.timing == timing and hazards.calendar.width == timing.issue_width
-    invariant if timing.in_flight == 1 or timing.predictor != :last {
-      report.mispredicted == 0 and report.discarded == 0
-    }
+    invariant if timing.in_flight == 1 or timing.predictor != :last { tally.mispredicted == 0 }
 
-    invariant after_blocks(@source(), old machine, report.committed) == machine
+    invariant after_blocks(@source(), old machine, tally.blocks) == machine
     invariant outcome(@source(), old machine, 0, limit, watch)
-      == outcome(@source(), machine, report.committed, limit, watch)
+      == outcome(@source(), machine, tally.blocks, limit, watch)
     invariant outcome(@source(), old machine, 0, limit, none)
-      == outcome(@source(), machine, report.committed, limit, none)
-    invariant keeps_watched_bytes(@source(), old machine, report.committed, watch)
+      == outcome(@source(), machine, tally.blocks, limit, none)
+    invariant keeps_watched_bytes(@source(), old machine, tally.blocks, watch)
 
-    block = @blocks.get(number) else return Report { ..report, stop: :bad_start }
-    if report.committed >= limit { return Report { ..report, stop: :block_limit } }
+    block = @blocks.get(number) else return tally.report(:bad_start, pipeline.end)
+    if tally.blocks >= limit { return tally.report(:block_limit, pipeline.end) }
 
-    if pipeline.fetch(@blocks, number, hazards) is some(discarded) {
-      report.mispredicted += 1
-      report.discarded += discarded
-      report.fetched += discarded
-      report.wasted += discarded
-    }
-
+    discarded = pipeline.fetch(@blocks, number, hazards)
     spec start = start_of(block.source, machine)
     step = machine.step(edit window, edit hazards, block, @blocks.size, timing, pipeline.fetch_end)
     pipeline.retire(step.finish, commits: step.abort is none)
-    report.cycles = pipeline.end
-    report.fetched += block.nodes.size
-    report.executed += step.executed
-    report.wasted += step.wasted
+    tally.add(block.nodes.size, step, discarded)
     match step.abort {
-      none => report.committed += 1
-      some(:faulted(fault)) => return Report { ..report, stop: :faulted(fault) }
-      some(:stuck(stuck)) => return Report { ..report, stop: :stuck(stuck) }
+      none => {}
+      some(:faulted(fault)) => return tally.report(:faulted(fault), pipeline.end)
+      some(:stuck(stuck)) => return tally.report(:stuck(stuck), pipeline.end)
     }
 
     proof only_hits_change_watched_bytes(start, watch, order_count)
@@ -181,11 +159,11 @@ pub fn Program.run(
 
     // This comes after the commit, since a block that fails has written nothing.
     if watch is some(range) and first_hit(range, block, window.stores) is some(hit) {
-      return Report { ..report, stop: :watched(number, hit.slot, hit.address) }
+      return tally.report(:watched(number, hit.slot, hit.address), pipeline.end)
     }
   }
 
-  report
+  tally.report(:halted, pipeline.end)
 }
 
 // The blocks that the program was made from.
