@@ -3,18 +3,17 @@
 import ./binary { Damaged }
 import ./checker { Flaw, check_block }
 import ./ending { is_watched, start_of, writes_byte }
-import ./hazards { Hazards }
 import ./isa { Block, order_count }
-import ./machine { Machine, max_block_cycles }
+import ./machine { Machine }
 import ./outcome { Outcome, after_blocks, keeps_watched_bytes, outcome }
-import ./pipeline { Pipeline }
+import ./processor { Processor }
 import ./report { Report, max_blocks_per_run }
 import ./soundness { is_acceptable }
-import ./tally { Tally }
 import ./timing { Timing }
 import ./watch { Watch, first_hit, only_hits_change_watched_bytes, queue_shows_hit }
-import ./window { Window }
 import ./wiring { WiredBlock, wire }
+
+part proofs/program
 
 // Blocks that have passed the checker. A block's number is its position.
 pub type Program { blocks: List<WiredBlock> }
@@ -114,56 +113,35 @@ pub fn Program.run(
   }
 
   limit = min(max_blocks, max_blocks_per_run)
-  var window = Window.new(), tally = Tally.new()
-  var pipeline = Pipeline.new(timing), hazards = Hazards.new(timing)
+  var processor = Processor.new(timing)
   while machine.next_block is some(number) {
-    decreases max(max_blocks, 0) - tally.blocks
+    decreases max(limit, 0) - processor.tally.blocks
+    invariant processor.tally.blocks <= max(limit, 0) and processor.pipeline.timing == timing
+    invariant if processor.pipeline.youngest is some(youngest) { youngest < @blocks.size }
+    invariant has_reached(@source(), old machine, machine, processor.tally.blocks, limit, watch)
 
-    invariant pipeline.end <= tally.blocks * max_block_cycles
-    invariant if pipeline.youngest is some(youngest) { youngest < @blocks.size }
+    block = @blocks.get(number) else return processor.report(:bad_start)
+    if processor.tally.blocks >= limit { return processor.report(:block_limit) }
 
-    // Nothing holds a block up past the last commit, so overlap can't add more to `end` than the
-    // slowest block does alone.
-    invariant hazards.clear_from <= pipeline.end and pipeline.is_drained()
-
-    // `stet prove` can find these by itself, but saying them spares each importer the search.
-    invariant 0 <= tally.blocks <= max(limit, 0)
-    invariant (pipeline.youngest is none) == (tally.blocks == 0)
-    invariant window.is_reusable()
-    invariant pipeline.timing == timing and hazards.calendar.width == timing.issue_width
-    invariant if timing.in_flight == 1 or timing.predictor != :last { tally.mispredicted == 0 }
-
-    invariant after_blocks(@source(), old machine, tally.blocks) == machine
-    invariant outcome(@source(), old machine, 0, limit, watch)
-      == outcome(@source(), machine, tally.blocks, limit, watch)
-    invariant outcome(@source(), old machine, 0, limit, none)
-      == outcome(@source(), machine, tally.blocks, limit, none)
-    invariant keeps_watched_bytes(@source(), old machine, tally.blocks, watch)
-
-    block = @blocks.get(number) else return tally.report(:bad_start, pipeline.end)
-    if tally.blocks >= limit { return tally.report(:block_limit, pipeline.end) }
-
-    discarded = pipeline.fetch(@blocks, number, hazards)
     spec start = start_of(block.source, machine)
-    step = machine.step(edit window, edit hazards, block, @blocks.size, timing, pipeline.fetch_end)
-    pipeline.retire(step.finish, commits: step.abort is none)
-    tally.add(block.nodes.size, step, discarded)
-    match step.abort {
+    match processor.run_block(edit machine, @blocks, number) {
       none => {}
-      some(:faulted(fault)) => return tally.report(:faulted(fault), pipeline.end)
-      some(:stuck(stuck)) => return tally.report(:stuck(stuck), pipeline.end)
+      some(:faulted(fault)) => return processor.report(:faulted(fault))
+      some(:stuck(stuck)) => return processor.report(:stuck(stuck))
     }
 
     proof only_hits_change_watched_bytes(start, watch, order_count)
-    proof if watch is some(range) { queue_shows_hit(range, block, window.stores, start) }
+    proof if watch is some(range) {
+      queue_shows_hit(range, block, processor.window.stores, start)
+    }
 
     // This comes after the commit, since a block that fails has written nothing.
-    if watch is some(range) and first_hit(range, block, window.stores) is some(hit) {
-      return tally.report(:watched(number, hit.slot, hit.address), pipeline.end)
+    if watch is some(range) and first_hit(range, block, processor.window.stores) is some(hit) {
+      return processor.report(:watched(number, hit.slot, hit.address))
     }
   }
 
-  tally.report(:halted, pipeline.end)
+  processor.report(:halted)
 }
 
 // The blocks that the program was made from.
