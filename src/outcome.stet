@@ -1,7 +1,7 @@
 // How ISA.md says that blocks join into a run, in terms for claims to use. It takes no timing.
 
-import ./ending { abort_of, after_commit, hit_of, is_complete, is_watched, start_of }
-import ./isa { Block }
+import ./ending { abort_of, after_commit, hit_of, is_complete, is_watched, start_of, writes_byte }
+import ./isa { Block, Slot }
 import ./machine { Machine }
 import ./report { Stop }
 import ./watch { Watch }
@@ -28,6 +28,21 @@ pub spec fn keeps_watched_bytes(
   keeps_watched_bytes(blocks, machine, count - 1, watch) and every address: Int {
     not is_watched(watch, address) or after.memory.get(address) == machine.memory.get(address)
   }
+}
+
+// Whether the last of `count` blocks has this number, and its store in `slot` wrote this address.
+pub spec fn last_block_wrote(
+  blocks: [Block],
+  machine: Machine,
+  count: Int,
+  number: Size,
+  slot: Slot,
+  address: Int,
+) -> Bool {
+  after_blocks(blocks, machine, count - 1) is some(before)
+    and before.next_block == number
+    and blocks.get(number) is some(block)
+    and writes_byte(start_of(block, before), slot, address)
 }
 
 pub spec data Outcome { stop: Stop, committed: Int, machine: Machine }

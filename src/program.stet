@@ -2,10 +2,10 @@
 
 import ./binary { Damaged }
 import ./checker { Flaw, check_block }
-import ./ending { is_watched, start_of, writes_byte }
+import ./ending { is_watched, start_of }
 import ./isa { Block, order_count }
 import ./machine { Machine }
-import ./outcome { Outcome, after_blocks, keeps_watched_bytes, outcome }
+import ./outcome { Outcome, after_blocks, keeps_watched_bytes, last_block_wrote, outcome }
 import ./processor { Processor }
 import ./report { Report, max_blocks_per_run }
 import ./soundness { is_acceptable }
@@ -58,58 +58,53 @@ pub fn Program.run(
   timing: Timing = Timing {},
   watch: Watch? = none,
 ) -> Report {
+  spec blocks = @source()
+  spec allowed = min(max_blocks, max_blocks_per_run)
+  spec was_watched = result.stop is :watched(_, _, _)
+
   claim never panics
   claim terminates
+
+  // It computes what ISA.md says, and stops where that says, whatever the timing is.
+  claim outcome(blocks, old machine, 0, allowed, watch)
+    == Outcome { stop: result.stop, committed: result.committed, machine }
+
+  // However it stops, the machine has just what its complete blocks committed. This is SPEC.md's
+  // rule, and an independent check of `outcome`.
+  claim after_blocks(blocks, old machine, result.committed) == machine
+
+  // A watch that doesn't stop a run changes none of its results. No watched byte changes before the
+  // block that it does stop at, and the store that's named is in that block and wrote that byte.
+  claim if not was_watched {
+    outcome(blocks, old machine, 0, allowed, none)
+      == Outcome { stop: result.stop, committed: result.committed, machine }
+  }
+
+  claim keeps_watched_bytes(blocks, old machine, result.committed - Int(was_watched), watch)
+  claim if result.stop is :watched(number, slot, address) {
+    is_watched(watch, address)
+      and last_block_wrote(blocks, old machine, result.committed, number, slot, address)
+  }
+
+  // These follow from `outcome`, but only by an induction that an importer can't write.
   claim 0 <= result.committed <= max(max_blocks, 0)
   claim if result.stop is :faulted(_) | :stuck(_) { result.committed < max_blocks }
+  claim if was_watched { watch is not none and result.committed > 0 }
+  claim if not was_watched { (result.stop == :halted) == (machine.next_block is none) }
   claim if result.committed == 0 { identical(machine, old machine) }
-  claim if result.stop is not :watched(_, _, _) {
-    (result.stop == :halted) == (machine.next_block is none)
-  }
 
-  claim if result.stop is :watched(_, _, _) { watch is not none and result.committed > 0 }
+  // The counts of instructions fit together, and what's discarded never executes.
   claim 0 <= result.executed <= result.fetched and 0 <= result.wasted <= result.fetched
-
-  // Only `last` guesses wrong, and only when blocks overlap. What it discards never executes.
-  claim if timing.in_flight == 1 or timing.predictor != :last {
-    result.mispredicted == 0 and result.discarded == 0
-  }
-
   claim 0 <= result.discarded <= min(result.wasted, result.fetched - result.executed)
 
-  // A block is guessed wrong at most once, and never if it ends the run.
+  // Only `last` guesses wrong, with overlap, at most once for a block and never for a run's last.
   claim 0 <= result.mispredicted <= result.committed
   claim if result.stop is :halted | :block_limit | :watched(_, _, _) {
     result.mispredicted < max(result.committed, 1)
   }
 
-  // However it stops, the machine has just what its complete blocks committed.
-  claim after_blocks(@source(), old machine, result.committed) == machine
-
-  // It computes what ISA.md says, and stops where that says, whatever the timing is.
-  claim outcome(@source(), old machine, 0, min(max_blocks, max_blocks_per_run), watch)
-    == Outcome { stop: result.stop, committed: result.committed, machine }
-
-  // No watched byte changes, even for one block, before the block that a watch stops at. The store
-  // that's named is in that block, and did write that watched byte.
-  claim keeps_watched_bytes(
-    @source(),
-    old machine,
-    if result.stop is :watched(_, _, _) { result.committed - 1 } else { result.committed },
-    watch,
-  )
-  claim if result.stop is :watched(number, slot, address) {
-    after_blocks(@source(), old machine, result.committed - 1) is some(before)
-      and before.next_block == number
-      and @source().get(number) is some(block)
-      and writes_byte(start_of(block, before), slot, address)
-      and is_watched(watch, address)
-  }
-
-  // A watch that doesn't stop a run changes none of its results.
-  claim if result.stop is not :watched(_, _, _) {
-    outcome(@source(), old machine, 0, min(max_blocks, max_blocks_per_run), none)
-      == Outcome { stop: result.stop, committed: result.committed, machine }
+  claim if timing.in_flight == 1 or timing.predictor != :last {
+    result.mispredicted == 0 and result.discarded == 0
   }
 
   limit = min(max_blocks, max_blocks_per_run)
@@ -118,7 +113,7 @@ pub fn Program.run(
     decreases max(limit, 0) - processor.tally.blocks
     invariant processor.tally.blocks <= max(limit, 0) and processor.pipeline.timing == timing
     invariant if processor.pipeline.youngest is some(youngest) { youngest < @blocks.size }
-    invariant has_reached(@source(), old machine, machine, processor.tally.blocks, limit, watch)
+    invariant has_reached(blocks, old machine, machine, processor.tally.blocks, limit, watch)
 
     block = @blocks.get(number) else return processor.report(:bad_start)
     if processor.tally.blocks >= limit { return processor.report(:block_limit) }
