@@ -134,13 +134,15 @@ inline fn judge(
       abort_of(board.start, block_count) is none and next_block == ending.next_block(board.start)
   }
 
+  // `Machine.commit` requires this.
   claim if result is :commit(_, _) {
     is_accounted_for(block, board) and one_exit_fired(block, board)
   }
 
   claim if result is :commit(_, useful) { has_causes_of(useful, block.outputs, window) }
 
-  // A block isn't refused without cause.
+  // A block isn't refused without cause. This is an independent check of `abort_of`, since
+  // `is_complete` only shows that it refuses enough, and not that it refuses no more.
   claim if is_accounted_for(block, board) and one_exit_fired(block, board) and board.faulted == 0 {
     result is :commit(_, _)
       or (result is :abort(:faulted(:bad_jump(_, number))) and not (0 <= number < block_count))

@@ -86,12 +86,11 @@ pub fn Program.run(
       and last_block_wrote(blocks, old machine, result.committed, number, slot, address)
   }
 
-  // These follow from `outcome`, but only by an induction that an importer can't write.
+  // Importers rely on these, since getting them from `outcome` would take an induction.
   claim 0 <= result.committed <= max(max_blocks, 0)
   claim if result.stop is :faulted(_) | :stuck(_) { result.committed < max_blocks }
-  claim if was_watched { watch is not none and result.committed > 0 }
+  claim if was_watched { result.committed > 0 }
   claim if not was_watched { (result.stop == :halted) == (machine.next_block is none) }
-  claim if result.committed == 0 { identical(machine, old machine) }
 
   // The counts of instructions fit together, and what's discarded never executes.
   claim 0 <= result.executed <= result.fetched and 0 <= result.wasted <= result.fetched

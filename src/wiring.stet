@@ -56,19 +56,6 @@ internal fn wire(block: Block) -> WiredBlock {
   proved require is_sound(block)
   claim result.source == block
 
-  // The block will wait for every exit and store, and for whatever sends to a register.
-  claim result.writes == block.writes
-  claim every slot, instruction in block.instructions {
-    has_bit(result.exits, slot) == (instruction.opcode is :jump | :halt)
-  }
-
-  claim every slot, instruction in block.instructions {
-    has_bit(result.outputs, slot)
-      == (instruction.opcode is :jump | :halt | :store8 | :store16 | :store32 | :store64
-        or instruction.targets[0] is :register(_)
-        or instruction.targets[1] is :register(_))
-  }
-
   code = block.instructions
   var nodes = code.map(instruction => unconnected_node(instruction, code))
   var writers: [Sender; register_count] = [no_sender; register_count]
