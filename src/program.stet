@@ -110,9 +110,11 @@ pub fn Program.run(
   var processor = Processor.new(timing)
   while machine.next_block is some(number) {
     decreases max(limit, 0) - processor.tally.blocks
+    invariant has_reached(blocks, old machine, machine, processor.tally.blocks, limit, watch)
+
+    // `stet prove` can find these two by itself, but saying them spares each importer the search.
     invariant processor.tally.blocks <= max(limit, 0) and processor.pipeline.timing == timing
     invariant if processor.pipeline.youngest is some(youngest) { youngest < @blocks.size }
-    invariant has_reached(blocks, old machine, machine, processor.tally.blocks, limit, watch)
 
     block = @blocks.get(number) else return processor.report(:bad_start)
     if processor.tally.blocks >= limit { return processor.report(:block_limit) }

@@ -215,7 +215,6 @@ inline fn Window.run_shared_cycle(
   claim hazards.calendar.width == timing.issue_width
   claim hazards.clear_from <= max(old hazards.clear_from, board.cycle)
 
-  prove is_below(board.ready(), block.nodes.size)
   var ready = board.ready(), room: Room = timing.issue_width
   if board.cycle < hazards.clear_from {
     board.cycle = @end_of_stall(board, block, hazards)
@@ -223,7 +222,6 @@ inline fn Window.run_shared_cycle(
     room = hazards.calendar.room(board.cycle)
   }
 
-  prove room == hazards.calendar.room(board.cycle)
   cycle = board.cycle
   arrived = board.arrived
   started = try @run_cycle(edit board, block, ready, room, registers, memory, timing)
@@ -270,6 +268,7 @@ inline fn Window.cancel_doomed(edit self, edit board: Scoreboard, block: WiredBl
   arrived = board.arrived
   var rest = board.waiting & board.doomed
   while rest != 0 {
+    // Canceling leaves every instruction that was ready still waiting to issue.
     invariant @is_consistent(board, block) and board.is_partway_from(began, began.ready())
     invariant is_within(rest, board.waiting) and is_within(rest, began.doomed)
     invariant board.waiting < began.waiting
